@@ -1,0 +1,29 @@
+# Notes
+
+## Open questions about the spec
+
+SPEC.md is a short brief. Each of these can change a price, so check the answer against the contract.
+
+- **Do excused slots still count toward the number that's ranked?** Here they don't. Fewer slots
+  means fewer discarded, so excusing quiet hours can *raise* a bill. The credit is then negative.
+- **What if only one pooled link is excused or missing?** The whole slot is excused or missing, since
+  a sum of the other links would treat that one as zero.
+- **Which clock does a dispute go by?** A shift names its period by the wrong clock. An excuse or a
+  recovery names the true time, and applies to whatever is there after the shifts.
+- **What if a shifted sample lands on one that wasn't shifted?** The shifted one wins, and the result
+  says how many samples were overwritten.
+- **Inbound, outbound or both?** A sample is one rate, in whichever direction is billed. A contract
+  that bills the higher of two directions' percentiles needs a run for each.
+- **Which gap rules and tariffs are there?** The spec names none. README.md lists those chosen.
+
+## Rules that must always hold
+
+1. I'm billed for traffic that was really measured: one sample, or the sum of every pooled link's
+   sample for the same five minutes. It's never an average or an interpolation.
+2. Exactly the busiest share that my contract allows is discarded, and the highest one left is billed.
+3. A missing sample follows my contract's gap rule, and never turns into a zero.
+4. An excused sample never sets my bill, even as a stand-in for a missing one.
+5. My credit is what I was billed less the corrected price, to the cent, and a lower rate never
+   costs more.
+6. If I press only the disputes that I'm told mattered, I get the whole credit.
+7. The order in which I list samples, links or disputes doesn't change a price.
