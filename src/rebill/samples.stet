@@ -1,0 +1,50 @@
+// A link's traffic samples, as they were recorded or recovered.
+import ./slots { Period, Slot }
+
+// Bits per second.
+pub type Rate = Int where it >= 0, "can't be negative"
+
+pub data Sample { slot: Slot, rate: Rate }
+
+// One link's samples in time order, with at most one in each slot.
+pub type Series { pub readonly samples: List<Sample> }
+  claim @samples.strictly_sorted((a, b) => a.slot < b.slot)
+
+pub data Contradiction { slot: Slot }
+
+// Takes samples in any order. An exact repeat counts once, as where two exports overlap. Two rates
+// for one slot are refused, since choosing either could change the bill.
+pub fn Series.of(samples: [Sample]) -> Series {
+  claim if succeeds {
+    every sample in samples { result.samples.has(sample) }
+  }
+
+  claim if succeeds {
+    every sample in result.samples { samples.has(sample) }
+  }
+
+  var kept = List<Sample>()
+  for sample in samples.sorted_by(sample => sample.slot) {
+    if kept.last() is some(last) and last.slot == sample.slot {
+      if last.rate != sample.rate { fail Contradiction { slot: sample.slot } }
+    } else {
+      kept.push(sample)
+    }
+  }
+
+  Series { samples: kept }
+}
+
+pub fn Series.within(self, period: Period) -> [Sample] {
+  claim every sample in result { period.has(sample.slot) and @samples.has(sample) }
+  claim every sample in @samples {
+    if period.has(sample.slot) { result.has(sample) }
+  }
+
+  start = @samples.partition_point(sample => sample.slot < period.from)
+  end = @samples.partition_point(sample => sample.slot < period.to)
+  @samples[start..end]
+}
+
+// A link, and what was recorded for it when it was first billed.
+pub data Link { name: Text, recorded: Series }
