@@ -1,0 +1,43 @@
+// What was learned after the bill: a period, its links, and how to put it right.
+import ./samples { Series }
+import ./slots { Period, Slot }
+
+// A number of slots later, or earlier if it's negative. A shift is by whole slots, since a part of
+// one would mean making up samples.
+pub type Offset = Slot
+
+pub type Remedy =
+  | excuse           // The traffic isn't the customer's to pay for.
+  | recover(Series)  // The record is wrong, and these are the only true samples of the period.
+  | shift(Offset)    // The samples stamped in the period were really taken this much later.
+
+pub data Dispute { id: Text, links: List<Text>, period: Period, remedy: Remedy }
+
+// The part of the dispute's period that falls in `period` once it's moved by `offset`.
+pub fn Dispute.part_landing_in(self, period: Period, offset: Offset) -> Period? {
+  from = max(@period.from, period.from - offset)
+  to = min(@period.to, period.to - offset)
+  if from < to { Period { from, to } } else { none }
+}
+
+// True if the dispute could change a slot of this period. A shift can carry samples into it.
+pub fn Dispute.touches(self, period: Period) -> Bool {
+  @period.overlaps(period)
+    or (@remedy is :shift(offset) and @part_landing_in(period, offset) is not none)
+}
+
+// True if the two give different accounts of one slot or one sample, so that their order would
+// decide the bill.
+pub fn Dispute.conflicts_with(self, other: Dispute) -> Bool {
+  if not @links.any(link => other.links.has(link)) { return false }
+  match @remedy {
+    :excuse => false
+    :recover(_) => other.remedy is :recover(_) and @period.overlaps(other.period)
+    :shift(offset) => {
+      :shift(other_offset) = other.remedy else return false
+      land_together = @period.from + offset < other.period.to + other_offset
+        and other.period.from + other_offset < @period.to + offset
+      @period.overlaps(other.period) or land_together
+    }
+  }
+}
