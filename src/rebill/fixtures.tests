@@ -1,7 +1,11 @@
 // Short ways to build the values that several modules' tests need.
+import ./billing { Contract }
 import ./disputes { Dispute, Remedy }
+import ./gaps { GapRule }
+import ./ranking { Percentile }
 import ./samples { Link, Rate, Sample, Series }
 import ./slots { Period, Slot }
+import ./tariff { Tariff }
 
 // Samples in consecutive slots, starting at `from`. A none leaves a gap.
 pub fn series_from(from: Slot, rates: [Rate?]) -> Series {
@@ -19,4 +23,9 @@ pub fn link_with(name: Str, rates: [Rate?]) -> Link {
 
 pub fn dispute_on(link: Str, from: Slot, to: Slot, remedy: Remedy, id: Str = "d") -> Dispute {
   Dispute { id, links: [link], period: Period { from, to }, remedy }
+}
+
+// A contract whose price is the same number as the billed rate.
+pub fn contract_at(percentile: Percentile, gap_rule: GapRule = :skip) -> Contract {
+  Contract { percentile, gap_rule, tariff: Tariff { price_per_mbps: 1_000_000 } }
 }

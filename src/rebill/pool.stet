@@ -39,3 +39,28 @@ pub fn total_at(columns: [Column], at: Size) -> Total {
 
   if is_complete { :measured(sum) } else { :missing }
 }
+
+pub fn totals_of(columns: [Column], slot_count: Size) -> List<Total> {
+  proved require every column in columns { column.size == slot_count }
+  claim result.size == slot_count
+  claim every at, total in result {
+    if total is :measured(sum) { is_simultaneous_sum(sum, columns, at) }
+  }
+
+  List.filled_by(slot_count, at => total_at(columns, at))
+}
+
+// Each link's share of a measured total.
+pub fn rates_at(columns: [Column], at: Size) -> List<Rate> {
+  proved require every column in columns { column.get(at) is some(:measured(_)) }
+  claim result.size == columns.size, is_simultaneous_sum(result.sum(), columns, at)
+  claim every index, rate in result { columns[index][at] == :measured(rate) }
+
+  var rates = List<Rate>()
+  for column in columns {
+    :measured(rate) = column[at] else panic("a measured total has a sample from every link")
+    rates.push(rate)
+  }
+
+  rates
+}

@@ -1,6 +1,6 @@
 // Chooses a percentile by exact rank. There are no floats, and nothing is interpolated.
 
-type Percent = Decimal(4)
+pub type Percent = Decimal(4)
 pub type Percentile = Percent where 0 < it <= 100, "must be above 0 and at most 100"
 
 // 100%, in a Percentile's units.

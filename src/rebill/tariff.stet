@@ -9,7 +9,7 @@ pub type Mbps = Decimal(6)
 pub type Commit = Mbps where it >= 0, "can't be negative"
 pub type Step = Mbps where it > 0, "must be above 0"
 
-type FineMoney = Decimal(6)
+pub type FineMoney = Decimal(6)
 pub type UnitPrice = FineMoney where it >= 0, "can't be negative"
 
 // The base fee pays for any rate up to the commit. The rest is charged in whole steps.

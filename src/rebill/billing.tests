@@ -1,0 +1,50 @@
+import ./fixtures { contract_at, dispute_on, link_with }
+
+const four_slots = Period { from: 0, to: 4 }
+
+test "a pool is ranked by its sums, and not by each link's own percentile" {
+  links = [link_with("a", [90, 50, 1, 2]), link_with("b", [1, 3, 40, 30])]
+  expect bill(contract_at(75), links, [], four_slots) == Bill {
+    coverage: Coverage { measured: 4, missing: 0, excused: 0 },
+    outcome: :priced(Charge {
+      slot: 1,
+      link_rates: [50, 3],
+      rate: 53,
+      ranked: 4,
+      discarded: 1,
+      price: 53,
+    }),
+  }
+}
+
+test "realigning a clock stops a failover from being counted twice" {
+  links = [link_with("a", [80, 80, 0, 0]), link_with("b", [0, 80, 80, 80])]
+  expect bill(contract_at(100), links, [], four_slots).price() == 160
+  expect bill(contract_at(100), links, [dispute_on("b", 0, 4, :shift(1))], four_slots).price() == 80
+}
+
+test "an excused sample doesn't stand in for the gap after it" {
+  contract = contract_at(100, each(:skip, :previous, :quietest, :busiest))
+  links = [link_with("a", [3, 99, none, 2])]
+  expect bill(contract, links, [dispute_on("a", 1, 2, :excuse)], four_slots).price() == 3
+}
+
+test "an excused sample isn't named even if it ties with the billed one" {
+  links = [link_with("a", [5, 1, 5, 5])]
+  outcome = bill(contract_at(100), links, [dispute_on("a", 0, 1, :excuse)], four_slots).outcome
+  expect outcome is :priced(Charge { slot: 2, .. })
+}
+
+test "a period with nothing to rank has no price" {
+  links = [link_with("a", [1, 2])]
+  nothing_left = bill(contract_at(95), links, [dispute_on("a", 0, 3, :excuse)], four_slots)
+  expect nothing_left.outcome == :unpriced(:no_samples)
+  expect nothing_left.coverage == Coverage { measured: 0, missing: 1, excused: 3 }
+  expect bill(contract_at(95, :refuse), links, [], four_slots).outcome == :unpriced(:has_gaps)
+}
+
+test "a huge spike only stops a bill that it would set" {
+  links = ["a", "b"].map(name => link_with(name, [Int.max_value(), 1, 2, 3]))
+  expect bill(contract_at(75), links, [], four_slots).price() == 6
+  expect bill(contract_at(100), links, [], four_slots).outcome == :unpriced(:too_large)
+}
