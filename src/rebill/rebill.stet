@@ -1,0 +1,105 @@
+// The library's entry point. Build a Case, and then reopen each billing period.
+import ./billing { Bill, Contract }
+import ./disputes { Dispute }
+import ./repair
+import ./samples { Link }
+import ./slots { Period }
+import ./tariff { Money, Price }
+
+// One contract, the links that it bills together, and the disputes over their samples.
+pub type Case {
+  pub readonly contract: Contract,
+  pub readonly links: List<Link>,
+  pub readonly disputes: List<Dispute>,
+}
+
+pub table Flaw    | message: Str {
+  repeated_id     | "has the same id as another"
+  no_links        | "names no link"
+  unknown_link    | "names a link that the contract doesn't bill"
+  shared_recovery | "recovers the same samples for more than one link"
+  stray_sample    | "recovers a sample outside its period"
+}
+
+pub type InvalidCase =
+  | no_links
+  | repeated_link(name: Text)
+  | flawed_dispute(id: Text, flaw: Flaw)
+  | conflict(first_id: Text, second_id: Text)
+
+InvalidCase is Shown {
+  fn text(self) -> Text {
+    match self {
+      :no_links => "the contract bills no link"
+      :repeated_link(name) => "link \"{name}\" is listed twice"
+      :flawed_dispute(id, flaw) => "dispute \"{id}\" {flaw.message}"
+      :conflict(first, second) => "disputes \"{first}\" and \"{second}\" correct the same slot"
+    }
+  }
+}
+
+// Refuses a case that could be read in two ways, or that has a correction which wouldn't be used.
+pub fn Case.new(contract: Contract, take links: List<Link>, take disputes: List<Dispute>) -> Case {
+  if links.is_empty() { fail InvalidCase.no_links }
+  var link_names = Set<Text>()
+  for link in links {
+    if link_names.has(link.name) { fail InvalidCase.repeated_link(link.name) }
+    link_names.add(link.name)
+  }
+
+  for at, dispute in disputes {
+    earlier = disputes[..at]
+    if flaw_in(dispute, earlier, link_names) is some(flaw) {
+      fail InvalidCase.flawed_dispute(dispute.id, flaw)
+    }
+
+    if earlier.first_where(other => other.conflicts_with(dispute)) is some(rival) {
+      fail InvalidCase.conflict(rival.id, dispute.id)
+    }
+  }
+
+  Case { contract, links, disputes }
+}
+
+fn flaw_in(dispute: Dispute, earlier: [Dispute], link_names: Set<Text>) -> Flaw? {
+  if earlier.any(other => other.id == dispute.id) { return :repeated_id }
+  if dispute.links.is_empty() { return :no_links }
+  if not dispute.links.all(name => link_names.has(name)) { return :unknown_link }
+  :recover(recovered) = dispute.remedy else return none
+  if dispute.links.size > 1 and not recovered.samples.is_empty() { return :shared_recovery }
+  if not recovered.samples.all(sample => dispute.period.has(sample.slot)) { return :stray_sample }
+  none
+}
+
+pub data Rebill {
+  original: Bill,   // From the samples as they were recorded.
+  corrected: Bill,  // With every dispute upheld.
+  invoiced: Price?,
+  credit: Money?,  // This is negative if more is owed, and none if either price is unknown.
+}
+
+// Bills the period again. The credit is against `invoiced`, or without it, the original bill.
+pub fn Case.reopen(self, period: Period, invoiced: Price? = none) -> Rebill {
+  spec paid = invoiced else billing.bill(@contract, @links, [], period).price()
+
+  claim if paid is some(before) and result.corrected.price() is some(after) {
+    result.credit is some(credit) and credit.units == before.units - after.units
+  } else {
+    result.credit is none
+  }
+
+  // No excuse is lost in choosing the disputes that touch this period.
+  claim if result.corrected.outcome is :priced(charge) {
+    every link in @links {
+      every dispute in @disputes { not repair.excuses(dispute, link, charge.slot) }
+    }
+  }
+
+  relevant = @disputes.filter(dispute => dispute.touches(period))
+  original = billing.bill(@contract, @links, [], period)
+  corrected = billing.bill(@contract, @links, relevant, period)
+  credit = credit_for(invoiced else original.price(), corrected.price())
+  Rebill { original, corrected, invoiced, credit }
+}
+
+fn credit_for(paid: Price?, owed: Price?) -> Money? { (try paid) - (try owed) }

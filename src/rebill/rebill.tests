@@ -1,0 +1,68 @@
+import ./fixtures { contract_at, dispute_on, link_with, series_from }
+
+const four_slots = Period { from: 0, to: 4 }
+
+// The 75th percentile of this link is 30.
+fn case_with(take disputes: List<Dispute>) -> Case {
+  Case(contract_at(75), [link_with("a", [10, 20, 30, 40])], disputes)
+}
+
+test "the credit is the original price less the corrected one" {
+  expect case_with([]).reopen(four_slots).credit == 0
+  expect case_with([dispute_on("a", 2, 4, :excuse)]).reopen(four_slots).credit == 10
+}
+
+test "an invoice takes the place of the original price" {
+  expect case_with([dispute_on("a", 2, 4, :excuse)]).reopen(four_slots, 33.5).credit == 13.5
+}
+
+test "excusing a quiet slot can raise the bill" {
+  expect case_with([dispute_on("a", 0, 1, :excuse)]).reopen(four_slots).credit == -10
+}
+
+test "there's no credit without a corrected price" {
+  expect case_with([dispute_on("a", 0, 4, :excuse)]).reopen(four_slots, 30).credit is none
+}
+
+test "a recovery can price a period that the gap rule refused" {
+  recovery = dispute_on("a", 1, 2, :recover(series_from(1, [8])))
+  case = Case(contract_at(100, :refuse), [link_with("a", [1, none, 3, 4])], [recovery])
+  expect case.reopen(four_slots).credit is none
+  expect case.reopen(four_slots, 20).credit == 12
+}
+
+test "a pool has each link once" {
+  link = link_with("a", [1])
+  expect Case(contract_at(95), [], []) fails :no_links
+  expect Case(contract_at(95), [link, link], []) fails :repeated_link("a")
+}
+
+test "a flawed dispute is refused" {
+  excuse = dispute_on("a", 0, 1, :excuse)
+  expect case_with([excuse, excuse]) fails :flawed_dispute("d", :repeated_id)
+  expect case_with([Dispute { ..excuse, links: [] }]) fails :flawed_dispute("d", :no_links)
+  expect case_with([dispute_on("A", 0, 1, :excuse)]) fails :flawed_dispute("d", :unknown_link)
+
+  too_long = dispute_on("a", 0, 1, :recover(series_from(0, [1, 2])))
+  expect case_with([too_long]) fails :flawed_dispute("d", :stray_sample)
+}
+
+test "links can be struck out together, but can't share recovered samples" {
+  links = [link_with("a", [1]), link_with("b", [1])]
+  struck = Dispute {
+    id: "d",
+    links: ["a", "b"],
+    period: four_slots,
+    remedy: :recover(series_from(0, [])),
+  }
+
+  expect Case(contract_at(95), links, [struck]).reopen(four_slots).corrected.coverage.missing == 4
+
+  recovered = Dispute { ..struck, remedy: :recover(series_from(0, [1])) }
+  expect Case(contract_at(95), links, [recovered]) fails :flawed_dispute("d", :shared_recovery)
+}
+
+test "disputes that conflict are refused" {
+  shifts = [dispute_on("a", 0, 2, :shift(1), "fast"), dispute_on("a", 1, 3, :shift(-1), "slow")]
+  expect case_with(shifts) fails :conflict("fast", "slow")
+}
