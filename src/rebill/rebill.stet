@@ -1,6 +1,7 @@
 // The library's entry point. Build a Case, and then reopen each billing period.
 import ./billing { Bill, Contract }
 import ./disputes { Dispute }
+import ./findings { Finding, Hearing }
 import ./repair
 import ./samples { Link }
 import ./slots { Period }
@@ -76,6 +77,7 @@ pub data Rebill {
   corrected: Bill,  // With every dispute upheld.
   invoiced: Price?,
   credit: Money?,  // This is negative if more is owed, and none if either price is unknown.
+  findings: List<Finding>,  // One for each dispute that touches the period.
 }
 
 // Bills the period again. The credit is against `invoiced`, or without it, the original bill.
@@ -99,7 +101,8 @@ pub fn Case.reopen(self, period: Period, invoiced: Price? = none) -> Rebill {
   original = billing.bill(@contract, @links, [], period)
   corrected = billing.bill(@contract, @links, relevant, period)
   credit = credit_for(invoiced else original.price(), corrected.price())
-  Rebill { original, corrected, invoiced, credit }
+  hearing = Hearing { contract: @contract, links: @links, disputes: relevant, period }
+  Rebill { original, corrected, invoiced, credit, findings: hearing.findings() }
 }
 
 fn credit_for(paid: Price?, owed: Price?) -> Money? { (try paid) - (try owed) }
