@@ -78,6 +78,7 @@ pub data Rebill {
   invoiced: Price?,
   credit: Money?,  // This is negative if more is owed, and none if either price is unknown.
   findings: List<Finding>,  // One for each dispute that touches the period.
+  overwritten: Size,  // How many recorded samples had a shifted one land on them.
 }
 
 // Bills the period again. The credit is against `invoiced`, or without it, the original bill.
@@ -102,7 +103,8 @@ pub fn Case.reopen(self, period: Period, invoiced: Price? = none) -> Rebill {
   corrected = billing.bill(@contract, @links, relevant, period)
   credit = credit_for(invoiced else original.price(), corrected.price())
   hearing = Hearing { contract: @contract, links: @links, disputes: relevant, period }
-  Rebill { original, corrected, invoiced, credit, findings: hearing.findings() }
+  overwritten = @links.sum(link => repair.overwritten_count(link, relevant, period))
+  Rebill { original, corrected, invoiced, credit, findings: hearing.findings(), overwritten }
 }
 
 fn credit_for(paid: Price?, owed: Price?) -> Money? { (try paid) - (try owed) }

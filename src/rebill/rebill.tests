@@ -31,6 +31,12 @@ test "a recovery can price a period that the gap rule refused" {
   expect case.reopen(four_slots, 20).credit == 12
 }
 
+test "samples that a shift overwrites are counted" {
+  expect case_with([dispute_on("a", 0, 2, :shift(2))]).reopen(four_slots).overwritten == 2
+  expect case_with([dispute_on("a", 0, 2, :shift(1))]).reopen(four_slots).overwritten == 1
+  expect case_with([dispute_on("a", 0, 4, :shift(1))]).reopen(four_slots).overwritten == 0
+}
+
 test "a pool has each link once" {
   link = link_with("a", [1])
   expect Case(contract_at(95), [], []) fails :no_links

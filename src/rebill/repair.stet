@@ -74,6 +74,22 @@ pub fn repaired(link: Link, disputes: [Dispute], period: Period) -> Column {
   column
 }
 
+// How many recorded samples are lost because a shifted one lands on them. A wrong clock normally
+// leaves a gap to land in, so these suggest that a shift's period or offset is wrong.
+pub fn overwritten_count(link: Link, disputes: [Dispute], period: Period) -> Size {
+  column = unshifted(link, disputes, period)
+  var count = 0
+  for dispute in disputes {
+    if dispute.remedy is :shift(offset) and dispute.links.has(link.name) {
+      source = dispute.part_landing_in(period, offset) else continue
+      moved = link.recorded.within(source)
+      count += moved.count(sample => column[sample.slot + offset - period.from] is :measured(_))
+    }
+  }
+
+  count
+}
+
 // The recorded samples, each at its true time.
 fn realigned(link: Link, disputes: [Dispute], period: Period) -> Column {
   claim result.size == period.size(), not result.has(:excused)
