@@ -17,6 +17,8 @@ pub fn nearest(moment: Moment) -> Slot {
 
 pub fn start_of(slot: Slot) -> Moment { Moment.from_seconds(slot * slot_seconds) }
 
+pub fn timestamp_of(slot: Slot) -> time.Timestamp { time.Timestamp.of(start_of(slot)) }
+
 // Every slot that has some of the time from `from` up to `to`, or none unless `to` is later.
 pub fn Period.covering(from: time.Timestamp, to: time.Timestamp) -> Period? {
   if to <= from { return none }

@@ -1,0 +1,116 @@
+// Reads the contract, the months to reopen and the disputes, from JSON.
+import json { Json }
+import time { Timestamp, YearMonth }
+import tzdata
+import ./rebill/billing { Contract }
+import ./rebill/counters { Poll }
+import ./rebill/disputes { Dispute, Offset, Remedy }
+import ./rebill/samples { Contradiction, Rate, Sample, Series }
+import ./rebill/slots { Period }
+import ./rebill/tariff { Price }
+
+pub data Month { name: YearMonth, period: Period, invoiced: Price? }
+
+pub data CaseFile {
+  contract: Contract,
+  link_names: List<Text>,
+  months: List<Month>,
+  disputes: List<Dispute>,
+}
+
+pub data InvalidEntry { message: Text }
+
+InvalidEntry is Shown {
+  fn text(self) -> Text { @message }
+}
+
+data Document {
+  contract: Contract,
+  links: List<Text>,
+  time_zone: Text = "UTC",
+  months: List<MonthEntry>,
+  disputes: List<DisputeEntry> = [],
+}
+
+data MonthEntry { month: YearMonth, invoiced: Price? }
+
+data DisputeEntry {
+  id: Text,
+  links: List<Text>,
+  from: Timestamp,
+  to: Timestamp,
+  remedy: RemedyEntry,
+}
+
+data SampleEntry { time: Timestamp, bps: Rate }
+
+type RemedyEntry =
+  | excuse
+  | shift_minutes(Int)
+  | recover_samples(List<SampleEntry>)
+  | recover_counters(List<Poll>)
+
+Document is Json
+
+pub fn parse(source: [u8]) -> CaseFile {
+  // This is strict because a misspelled term would otherwise take its default, and change the
+  // price.
+  document = json.decode_strict<Document>(source)
+  CaseFile {
+    contract: document.contract,
+    link_names: document.links,
+    months: months_in(document.time_zone, document.months),
+    disputes: document.disputes.map(dispute_from),
+  }
+}
+
+fn months_in(zone_name: Str, entries: [MonthEntry]) -> List<Month> {
+  time_zone = tzdata.load(zone_name)
+    else fail InvalidEntry { message: "unknown time zone \"{zone_name}\"" }
+  var months = List<Month>(), seen = Set<YearMonth>()
+  for entry in entries {
+    // A month that's listed twice would be credited twice.
+    if seen.has(entry.month) {
+      fail InvalidEntry { message: "month {entry.month} is listed twice" }
+    }
+
+    seen.add(entry.month)
+    period = Period.of_month(entry.month, time_zone)
+    months.push(Month { name: entry.month, period, invoiced: entry.invoiced })
+  }
+
+  months
+}
+
+fn dispute_from(entry: DisputeEntry) -> Dispute {
+  period =
+    Period.covering(entry.from, entry.to) else fail entry.invalid("has to end after it starts")
+  remedy = remedy_from(entry) catch Contradiction(e) {
+    fail entry.invalid("has two readings for {slots.timestamp_of(e.slot)}")
+  }
+
+  Dispute { id: entry.id, links: entry.links, period, remedy }
+}
+
+fn remedy_from(entry: DisputeEntry) -> Remedy {
+  match entry.remedy {
+    :excuse => :excuse
+    :shift_minutes(minutes) => {
+      if minutes % 5 != 0 {
+        fail entry.invalid("has to shift by a multiple of five minutes")
+      }
+
+      :shift(Offset.of(minutes / 5) else fail entry.invalid("shifts its samples off the calendar"))
+    }
+    :recover_samples(found) => :recover(Series.of(found.map(sample_from)))
+    :recover_counters(polls) => :recover(counters.recover(polls))
+  }
+}
+
+fn sample_from(entry: SampleEntry) -> Sample {
+  Sample { slot: slots.nearest(entry.time.moment()), rate: entry.bps }
+}
+
+fn DisputeEntry.invalid(self, problem: Str) -> InvalidEntry {
+  InvalidEntry { message: "dispute \"{@id}\" {problem}" }
+}

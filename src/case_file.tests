@@ -1,0 +1,66 @@
+import ./rebill/fixtures { series_from }
+
+const valid = """
+  \{
+    "contract": \{"percentile": 95, "gap_rule": "skip", "tariff": \{"price_per_mbps": 0.5}},
+    "links": ["a"],
+    "time_zone": "Europe/Amsterdam",
+    "months": [\{"month": "1970-01", "invoiced": 12.34}],
+    "disputes": [\{
+      "id": "d", "links": ["a"], "from": "1970-01-01T00:00:00Z", "to": "1970-01-01T00:11:00Z",
+      "remedy": "excuse"
+    }]
+  }
+  """
+
+fn remedy_of(text: Str) -> Remedy { parse(valid.replace(`"excuse"`, text)).disputes[0].remedy }
+
+// Why the valid file is refused once `part` is replaced.
+fn refusal(part: Str, replacement: Str) -> Text {
+  _ = parse(valid.replace(part, replacement)) catch e { return "{e}" }
+  "accepted"
+}
+
+test "a month starts at midnight in the contract's zone" {
+  file = parse(valid)
+  expect file.months[0].period == Period { from: -12, to: 31 * 288 - 12 }
+  expect file.months[0].invoiced == 12.34
+  expect file.disputes[0].period == Period { from: 0, to: 3 }
+}
+
+test "each remedy is read" {
+  expect remedy_of(`"excuse"`) == :excuse
+  expect remedy_of(`{"shift_minutes": -60}`) == :shift(-12)
+  expect remedy_of(`{"recover_samples": [{"time": "1970-01-01T00:05:00Z", "bps": 7}]}`)
+    == :recover(series_from(1, [7]))
+
+  first = `{"time": "1970-01-01T00:00:00Z", "octets": 0}`
+  second = `{"time": "1970-01-01T00:05:00Z", "octets": 300}`
+  expect remedy_of("\{\"recover_counters\": [{first}, {second}]}") == :recover(series_from(0, [8]))
+}
+
+test "a term that's absent, misspelled or out of range is refused" {
+  expect refusal(`"gap_rule": "skip",`, "") == `"contract.gap_rule": is needed`
+  expect refusal("0.5", `0.5, "comit_mbps": 9`)
+    == `"contract.tariff": line 2: comit_mbps isn't allowed here. Did you mean commit_mbps?`
+  expect refusal("95", "0") == `"contract.percentile": must be above 0 and at most 100`
+  expect refusal("12.34", "12.345")
+    == `"months[0].invoiced": must have at most 2 digits after the point`
+}
+
+test "months have to be distinct, and in a known zone" {
+  expect refusal("Europe/Amsterdam", "Mars") == `unknown time zone "Mars"`
+  expect refusal("12.34}", `1}, {"month": "1970-01"}`) == "month 1970-01 is listed twice"
+}
+
+test "a dispute that can't be applied is refused" {
+  expect refusal("00:11", "00:00") == `dispute "d" has to end after it starts`
+  expect refusal(`"excuse"`, `{"shift_minutes": 7}`)
+    == `dispute "d" has to shift by a multiple of five minutes`
+  expect refusal(`"excuse"`, `{"shift_minutes": 50000000000}`)
+    == `dispute "d" shifts its samples off the calendar`
+
+  sample = `{"time": "1970-01-01T00:05:00Z", "bps":`
+  expect refusal(`"excuse"`, "\{\"recover_samples\": [{sample} 1}, {sample} 2}]}")
+    == `dispute "d" has two readings for 1970-01-01T00:05:00Z`
+}

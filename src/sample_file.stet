@@ -1,0 +1,40 @@
+// Reads the recorded samples, from CSV with the columns link, time and bps.
+import csv
+import time
+import ./rebill/samples { Link, Rate, Sample, Series }
+import ./rebill/slots { Slot }
+
+// An empty bps cell is a missing sample, just as an absent row is.
+data Row { link: Text, time: time.Timestamp, bps: Rate? }
+
+Row is csv.Csv
+
+pub type InvalidSamples = absent_link(name: Text) | contradiction(name: Text, slot: Slot)
+
+InvalidSamples is Shown {
+  fn text(self) -> Text {
+    match self {
+      :absent_link(name) => "link \"{name}\" has no rows"
+      :contradiction(name, slot) => "link \"{name}\" has two rates for {slots.timestamp_of(slot)}"
+    }
+  }
+}
+
+// Returns the named links, in that order. The file may hold other contracts' links too.
+pub fn parse(text: Str, names: [Text]) -> List<Link> {
+  var by_link = Map<Text, List<Sample>>(), reader = csv.named_reader(text, ',')
+  while reader.next() {
+    row = reader.decode<Row>()
+    edit recorded = by_link.get_or_insert(row.link, [])
+    if row.bps is some(rate) {
+      recorded.push(Sample { slot: slots.nearest(row.time.moment()), rate })
+    }
+  }
+
+  names.map(name => {
+    // This is most likely a misspelled name, which would otherwise make every slot a gap.
+    found = by_link.get(name) else fail InvalidSamples.absent_link(name)
+    recorded = Series.of(found) catch e { fail InvalidSamples.contradiction(name, e.slot) }
+    Link { name, recorded }
+  })
+}

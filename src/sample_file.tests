@@ -1,0 +1,38 @@
+fn link_a(rows: Str) -> List<Sample> { parse("link,time,bps\n{rows}", ["a"])[0].recorded.samples }
+
+test "an empty cell is a gap, and a zero is a sample" {
+  rows = """
+    a,1970-01-01T01:10:02+01:00,70
+    b,1970-01-01T00:05:00Z,99
+    a,1970-01-01T00:05:00Z,
+    a,1970-01-01T00:00:00Z,0
+    """
+  expect link_a(rows) == [Sample { slot: 0, rate: 0 }, Sample { slot: 2, rate: 70 }]
+}
+
+test "a bad rate is refused, with its line" {
+  rate = each("-1", "1.5", "NaN", "9223372036854775808")
+  expect link_a("a,1970-01-01T00:00:00Z,{rate}") fails csv.RecordError {
+    column: "bps",
+    line: 2,
+    ..,
+  }
+}
+
+test "a time needs its offset from UTC" {
+  expect link_a("a,1970-01-01 00:00:00,1") fails csv.RecordError { column: "time", .. }
+}
+
+test "a file without the bps column isn't read as all gaps" {
+  expect parse("link,time,mbps\na,1970-01-01T00:00:00Z,1", ["a"]) fails csv.RecordError {
+    column: "bps",
+    ..,
+  }
+}
+
+test "a link needs rows, and they have to agree" {
+  expect link_a("b,1970-01-01T00:00:00Z,1") fails InvalidSamples.absent_link("a")
+  expect link_a(
+    "a,1970-01-01T00:00:00Z,1\na,1970-01-01T00:01:00Z,2"
+  ) fails InvalidSamples.contradiction("a", 0)
+}
