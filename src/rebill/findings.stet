@@ -18,6 +18,7 @@ pub table Verdict | mattered: Bool {
 // A price is none if the period would have none.
 pub data Finding {
   dispute_id: Text,
+  period: Period,  // The dispute's own, which may run past the one that's billed.
   verdict: Verdict,
   price_alone: Price?,    // If only this dispute is upheld.
   price_without: Price?,  // If only this dispute is rejected.
@@ -74,6 +75,7 @@ pub fn Hearing.findings(self) -> List<Finding> {
     verdict = verdict_for(is_needed[at], is_decisive[at], price_alone != original)
     findings.push(Finding {
       dispute_id: dispute.id,
+      period: dispute.period,
       verdict,
       price_alone,
       price_without: prices_without[at],

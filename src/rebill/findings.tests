@@ -18,8 +18,20 @@ fn correction(slot: u8, rate: Rate) -> Dispute {
 test "a spike that's discarded anyway doesn't matter" {
   expect findings_for(contract_at(75), [10, 20, 30, 999], [correction(3, 40), correction(2, 25)])
     == [
-      Finding { dispute_id: "slot 3", verdict: :no_effect, price_alone: 30, price_without: 25 },
-      Finding { dispute_id: "slot 2", verdict: :decisive, price_alone: 25, price_without: 30 },
+      Finding {
+        dispute_id: "slot 3",
+        period: Period { from: 3, to: 4 },
+        verdict: :no_effect,
+        price_alone: 30,
+        price_without: 25,
+      },
+      Finding {
+        dispute_id: "slot 2",
+        period: Period { from: 2, to: 3 },
+        verdict: :decisive,
+        price_alone: 25,
+        price_without: 30,
+      },
     ]
 }
 

@@ -1,0 +1,95 @@
+// These tests run the real main on a simulated machine.
+import server/scenarios { CommandResult, run_command, write_file }
+
+const case_json = """
+  \{
+    "contract": \{"percentile": 75, "gap_rule": "skip", "tariff": \{"price_per_mbps": 2}},
+    "links": ["a"],
+    "months": [\{"month": "2026-02"}],
+    "disputes": [\{
+      "id": "tests", "links": ["a"], "from": "2026-02-01T00:10:00Z", "to": "2026-02-01T00:20:00Z",
+      "remedy": "excuse"
+    }]
+  }
+  """
+
+const samples_csv = """
+  link,time,bps
+  a,2026-02-01T00:00:00Z,10000000
+  a,2026-02-01T00:05:00Z,20000000
+  a,2026-02-01T00:10:00Z,30000000
+  a,2026-02-01T00:15:00Z,40000000
+  """
+
+fn with_tool(scene: fn()) {
+  scenarios.run(
+    main,
+    autostart: false,
+    files: [("case", case_json), ("samples", samples_csv)],
+    scene,
+  )
+}
+
+fn refused(message: Str) -> CommandResult {
+  CommandResult { exit_code: 2, stderr: "rebill: {message}\n" }
+}
+
+test "the report has both bills, the credit and the verdicts" with scenarios {
+  expected = """
+    2026-02: credit 20.00
+
+    Bill       Missing  Excused  Ranked  Discarded  Set at                     Mbps  Price
+    original      8060        0       4          1  2026-02-01T00:10:00Z  30.000000  60.00
+    corrected     8060        2       2          0  2026-02-01T00:05:00Z  20.000000  40.00
+
+    Dispute  From                  To                    Verdict   Price alone  Price without
+    tests    2026-02-01T00:10:00Z  2026-02-01T00:20:00Z  decisive        40.00          60.00
+
+    Total credit: 20.00
+
+    """
+  with_tool(() => {
+    expect run_command("case samples") == CommandResult { stdout: expected }
+  })
+}
+
+test "a month with no price has no credit, and nor has the total" with scenarios {
+  with_tool(() => {
+    write_file("case", case_json.replace(`"2026-02"}`, `"2026-02"}, {"month": "2026-03"}`))
+    result = run_command("case samples")
+    expect result.exit_code == 1
+    expect result.stdout.starts_with("2026-02: credit 20.00\n")
+    expect result.stdout.contains("2026-03: credit unknown\n")
+    expect result.stdout.contains("No corrected price: there are no samples to rank.\n")
+    expect result.stdout.ends_with("Total credit: unknown\n")
+  })
+}
+
+test "an invoice that the samples don't reproduce is pointed out" with scenarios {
+  with_tool(() => {
+    write_file("case", case_json.replace(`"2026-02"`, `"2026-02", "invoiced": 35`))
+    printed = run_command("case samples").stdout
+    expect printed.starts_with("2026-02: credit -5.00\n")
+    expect printed.contains("the invoice's 35.00, which the samples don't reproduce")
+  })
+}
+
+test "a shift that overwrites samples is pointed out" with scenarios {
+  with_tool(() => {
+    write_file("case", case_json.replace(`"excuse"`, `{"shift_minutes": -5}`))
+    expect run_command("case samples").stdout.contains("Shifts overwrote 1 recorded sample.")
+  })
+}
+
+test "bad input is refused, and no report is printed" with scenarios {
+  with_tool(() => {
+    expect run_command("case absent") == refused(`"absent": no such file or folder`)
+
+    write_file("twice", case_json.replace(`["a"]`, `["a", "a"]`))
+    expect run_command("twice samples") == refused(`in the case: link "a" is listed twice`)
+
+    write_file("clash", samples_csv.replace("00:15", "00:10"))
+    expect run_command("case clash")
+      == refused(`in the samples: link "a" has two rates for 2026-02-01T00:10:00Z`)
+  })
+}

@@ -1,0 +1,98 @@
+// The report for people: each month's bills, its credit, and a verdict on each dispute.
+import time { YearMonth }
+import unicode
+import ./rebill/billing { Bill }
+import ./rebill/findings { Finding }
+import ./rebill/rebill { Rebill }
+import ./rebill/slots { timestamp_of }
+import ./rebill/tariff { Mbps, Money }
+
+pub data MonthResult { month: YearMonth, rebill: Rebill }
+
+pub fn as_text(results: [MonthResult]) -> Text {
+  results.map(result => month_section(result)).join("") + total_line(results)
+}
+
+fn month_section(result: MonthResult) -> Text {
+  reopened = result.rebill
+  var blocks: List<Text> = [
+    "{result.month}: credit {amount(reopened.credit)}\n",
+    bill_table(reopened) + notes(reopened),
+  ]
+  if not reopened.findings.is_empty() { blocks.push(finding_table(reopened.findings)) }
+  blocks.join("\n") + "\n"
+}
+
+fn bill_table(reopened: Rebill) -> Text {
+  rows: List<List<Text>> = [
+    ["Bill", "Missing", "Excused", "Ranked", "Discarded", "Set at", "Mbps", "Price"],
+    bill_row("original", reopened.original),
+    bill_row("corrected", reopened.corrected),
+  ]
+  unicode.format_table(rows, [:left, :right, :right, :right, :right, :left, :right, :right])
+}
+
+fn bill_row(label: Str, bill: Bill) -> List<Text> {
+  counts: List<Text> = [label, "{bill.coverage.missing}", "{bill.coverage.excused}"]
+  :priced(charge) = bill.outcome else return counts
+  counts + [
+    "{charge.ranked}",
+    "{charge.discarded}",
+    "{timestamp_of(charge.slot)}",
+    "{Mbps.units(charge.rate)}",
+    "{charge.price}",
+  ]
+}
+
+fn notes(reopened: Rebill) -> Text {
+  var lines = ""
+  if reopened.original.outcome is :unpriced(why) { lines.add("No original price: {why.reason}.\n") }
+  if reopened.corrected.outcome is :unpriced(why) {
+    lines.add("No corrected price: {why.reason}.\n")
+  }
+
+  if reopened.invoiced is some(invoiced) and reopened.original.price() != invoiced {
+    lines.add(
+      "The credit is against the invoice's {invoiced}, which the samples don't reproduce.\n"
+    )
+  }
+
+  if reopened.overwritten > 0 {
+    lost = reopened.overwritten.with_noun("recorded sample", "recorded samples")
+    lines.add("Shifts overwrote {lost}. Check their periods and offsets.\n")
+  }
+
+  lines
+}
+
+fn finding_table(findings: [Finding]) -> Text {
+  var rows: List<List<Text>> = [
+    ["Dispute", "From", "To", "Verdict", "Price alone", "Price without"],
+  ]
+  for finding in findings {
+    rows.push([
+      finding.dispute_id,
+      "{timestamp_of(finding.period.from)}",
+      "{timestamp_of(finding.period.to)}",
+      finding.verdict.name,
+      amount(finding.price_alone),
+      amount(finding.price_without),
+    ])
+  }
+
+  unicode.format_table(rows, [:left, :left, :left, :left, :right, :right])
+}
+
+fn total_line(results: [MonthResult]) -> Text {
+  var total: Money = 0
+  for result in results {
+    credit = result.rebill.credit else return "Total credit: unknown\n"
+    total = total.checked_add(credit) else return "Total credit: too large to add up\n"
+  }
+
+  "Total credit: {total}\n"
+}
+
+fn amount(money: Money?) -> Text {
+  if money is some(known) { "{known}" } else { "unknown" }
+}
