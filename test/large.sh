@@ -1,0 +1,46 @@
+#!/bin/sh
+# Rebills a year of 20 pooled links, which is 2.1 million samples, with 56 disputes in each month.
+set -eu
+
+# Each link carries about 100 Mbps, but link 1 has 900 more on the first two days of each month.
+awk 'BEGIN {
+  print "link,time,bps"
+  split("31 28 31 30 31 30 31 31 30 31 30 31", days, " ")
+  for (month = 1; month <= 12; month++) for (day = 1; day <= days[month]; day++) {
+    for (slot = 0; slot < 288; slot++) for (link = 1; link <= 20; link++) {
+      rate = 1e8 - int(rand() * 40000) + (link == 1 && day <= 2 ? 9e8 : 0)
+      printf "%d,2026-%02d-%02dT%02d:%02d:00Z,%d\n", link, month, day, slot / 12, slot % 12 * 5, rate
+    }
+  }
+}' > samples.csv
+
+# Those two days are excused, and the other disputes shift an hour of another link.
+awk '
+function dispute(id, link, from, to, remedy) {
+  printf "%s{\"id\": \"%s\", \"links\": [\"%d\"], ", count++ ? "," : "", id, link
+  printf "\"from\": \"%s:00:00Z\", \"to\": \"%s:00:00Z\", \"remedy\": %s}\n", from, to, remedy
+}
+
+BEGIN {
+  print "{\"contract\": {\"percentile\": 95, \"gap_rule\": \"previous\","
+  printf "\"tariff\": {\"price_per_mbps\": 1, \"step_mbps\": 1}}, \"links\": [\"1\""
+  for (link = 2; link <= 20; link++) printf ", \"%d\"", link
+  printf "], \"months\": [{\"month\": \"2026-01\"}"
+  for (month = 2; month <= 12; month++) printf ", {\"month\": \"2026-%02d\"}", month
+  print "], \"disputes\": ["
+  for (month = 1; month <= 12; month++) {
+    name = sprintf("2026-%02d", month)
+    dispute(name, 1, name "-01T00", name "-03T00", "\"excuse\"")
+    for (n = 0; n < 55; n++) {
+      date = sprintf("%s-%02d", name, 3 + n % 25)
+      dispute(name "-" n, 2 + n % 19, date "T10", date "T11", "{\"shift_minutes\": 10}")
+    }
+  }
+  print "]}"
+}' > case.json
+
+"$PROGRAM" case.json samples.csv > report.txt
+test "$(grep -c ': credit 900.00$' report.txt)" = 12
+test "$(grep -c ' decisive ' report.txt)" = 12
+test "$(grep -c ' no_effect ' report.txt)" = 660
+grep -qx 'Total credit: 10800.00' report.txt
