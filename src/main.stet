@@ -4,7 +4,7 @@ import io
 import system
 import ./case_file
 import ./rebill/rebill { Case }
-import ./report { MonthResult }
+import ./report { MonthResult, Report }
 import ./sample_file
 
 // Reopens the percentile bandwidth bills in CASE (JSON), from the traffic in SAMPLES (CSV). Prints
@@ -19,7 +19,7 @@ const exit_lost_output = 3
 
 data BadInput { message: Text }
 
-fn reopen_months(options: Options) -> List<MonthResult> {
+fn reopen_months(options: Options) -> Report {
   case_text = read_file(options.case)
   file = case_file.parse(case_text) catch e { fail BadInput { message: "in the case: {e}" } }
 
@@ -32,10 +32,12 @@ fn reopen_months(options: Options) -> List<MonthResult> {
     fail BadInput { message: "in the case: {e}" }
   }
 
-  file.months.map(month => MonthResult {
+  months = file.months.map(month => MonthResult {
     month: month.name,
     rebill: case.reopen(month.period, month.invoiced),
   })
+
+  Report { months, dispute_ids: case.disputes.map(dispute => dispute.id) }
 }
 
 fn read_file(file: cli.File) -> Text {
@@ -44,13 +46,13 @@ fn read_file(file: cli.File) -> Text {
 
 fn main() -> u8 {
   options = cli.read<Options>("rebill") catch e { return cli.report(e) }
-  results = reopen_months(options) catch e {
+  rebilled = reopen_months(options) catch e {
     return io.report(exit_bad_input, "rebill: {system.unquoted_line(e.message)}")
   }
 
-  io.write_stdout(report.as_text(results)) catch e {
+  io.write_stdout(rebilled.as_text()) catch e {
     return io.report(exit_lost_output, "rebill: the output is incomplete: {e}")
   }
 
-  if results.any(result => result.rebill.credit is none) { exit_unknown_credit } else { 0 }
+  if rebilled.months.any(month => month.rebill.credit is none) { exit_unknown_credit } else { 0 }
 }

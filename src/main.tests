@@ -81,6 +81,14 @@ test "a shift that overwrites samples is pointed out" with scenarios {
   })
 }
 
+test "a dispute that touches no month is pointed out" with scenarios {
+  with_tool(() => {
+    write_file("case", case_json.replace("2026-02-01", "2025-02-01"))
+    printed = run_command("case samples").stdout
+    expect printed.ends_with("none of these months:\ntests\n\nTotal credit: 0.00\n")
+  })
+}
+
 test "bad input is refused, and no report is printed" with scenarios {
   with_tool(() => {
     expect run_command("case absent") == refused(`"absent": no such file or folder`)

@@ -9,8 +9,23 @@ import ./rebill/tariff { Mbps, Money }
 
 pub data MonthResult { month: YearMonth, rebill: Rebill }
 
-pub fn as_text(results: [MonthResult]) -> Text {
-  results.map(result => month_section(result)).join("") + total_line(results)
+pub data Report { months: List<MonthResult>, dispute_ids: List<Text> }
+
+pub fn Report.as_text(self) -> Text {
+  @months.map(month_section).join("") + @unheard_section() + total_line(@months)
+}
+
+// Without this, a dispute with a mistyped date would just be absent from the report.
+fn Report.unheard_section(self) -> Text {
+  heard =
+    Set.of(@months.flat_map(month => month.rebill.findings.map(finding => finding.dispute_id)))
+  var rows = List<List<Text>>()
+  for id in @dispute_ids {
+    if not heard.has(id) { rows.push([id]) }
+  }
+
+  if rows.is_empty() { return "" }
+  "Disputes that touch none of these months:\n{unicode.format_table(rows, [])}\n"
 }
 
 fn month_section(result: MonthResult) -> Text {
