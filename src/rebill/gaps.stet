@@ -12,6 +12,9 @@ pub type GapRule =
 fn measured_rates(totals: [Total]) -> List<i128> {
   claim result.size == totals.count(total => total is :measured(_))
   claim every rate in result { totals.has(:measured(rate)) }
+  claim every rate: i128 {
+    result.count(ranked => ranked == rate) == totals.count(total => total == :measured(rate))
+  }
 
   totals.filter_map(total => if total is :measured(rate) { rate } else { none })
 }
@@ -31,6 +34,13 @@ pub fn rates_to_rank(totals: [Total], rule: GapRule) -> List<i128>? {
       == measured_count + if rule is :skip or measured_count == 0 { 0 } else { missing_count }
   }
 
+  // No measured total is left out, or replaced by a stand-in.
+  claim if result is some(rates) {
+    every rate: i128 {
+      rates.count(ranked => ranked == rate) >= totals.count(total => total == :measured(rate))
+    }
+  }
+
   if rule is :refuse and totals.has(:missing) { return none }
   measured = measured_rates(totals)
   first_stand_in: i128? = match rule {
@@ -46,6 +56,9 @@ pub fn rates_to_rank(totals: [Total], rule: GapRule) -> List<i128>? {
     invariant rates.size
       == totals[..at].count(done => done is :measured(_))
         + totals[..at].count(done => done is :missing)
+    invariant every rate: i128 {
+      rates.count(ranked => ranked == rate) >= totals[..at].count(done => done == :measured(rate))
+    }
 
     match total {
       :measured(rate) => {

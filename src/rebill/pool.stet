@@ -43,6 +43,7 @@ pub fn total_at(columns: [Column], at: Size) -> Total {
 pub fn totals_of(columns: [Column], slot_count: Size) -> List<Total> {
   proved require every column in columns { column.size == slot_count }
   claim result.size == slot_count
+  claim every at, total in result { total == total_at(columns, at) }
   claim every at, total in result {
     if total is :measured(sum) { is_simultaneous_sum(sum, columns, at) }
   }
