@@ -27,3 +27,25 @@ SPEC.md is a short brief. Each of these can change a price, so check the answer 
    costs more.
 6. If I press only the disputes that I'm told mattered, I get the whole credit.
 7. The order in which I list samples, links or disputes doesn't change a price.
+
+## Other rules that a user would notice
+
+- A sample or a counter reading belongs to the slot that starts nearest to its time.
+- A repeated sample counts once. Two different ones for the same link and slot are refused.
+- Rows for other links are checked and then ignored. A listed link with no rows at all is refused.
+- A dispute covers every slot that its period touches.
+- A shift has to be a multiple of five minutes. The slots that it leaves are gaps.
+- A shift can move samples into another month, which is only billed again if the case lists it.
+- On one link, two recoveries can't overlap, and two shifts can't move or land on the same slot.
+- Recovered samples are for one link, and have to be inside their dispute's period.
+- Two counter readings give a sample only if they're in neighboring slots, and at least 2.5 but under
+  7.5 minutes apart. Its rate is rounded down to a whole bit per second.
+- A counter that wrapped is taken as reset. A reset can't be seen if the counter has passed its old
+  value by the next reading.
+- If several slots have the billed rate, the earliest is named.
+- A price is rounded once, and half a cent rounds up. A rate or a price too large for 64 bits leaves
+  the month without a price.
+- A month with nothing to rank has no price, not even the base fee, and so its credit is unknown.
+- Among disputes that could replace each other, those listed first are tried last for dropping, so the
+  order can change which are `joint`. They aren't always the fewest that would do, and a `no_effect`
+  dispute may still help if one that mattered is rejected.
