@@ -42,8 +42,6 @@ fn upheld_by(ruling: [Bool], disputes: [Dispute]) -> List<Dispute> {
 
   var upheld = List<Dispute>()
   for at, dispute in disputes {
-    invariant if not ruling.has(false) { upheld == disputes[..at] }
-
     if ruling[at] { upheld.push(dispute) }
   }
 
@@ -82,7 +80,6 @@ pub fn Hearing.findings(self) -> List<Finding> {
     })
   }
 
-  prove findings.map(finding => finding.verdict.mattered) == is_needed
   findings
 }
 

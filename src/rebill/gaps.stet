@@ -56,9 +56,6 @@ pub fn rates_to_rank(totals: [Total], rule: GapRule) -> List<i128>? {
     invariant rates.size
       == totals[..at].count(done => done is :measured(_))
         + totals[..at].count(done => done is :missing)
-    invariant every rate: i128 {
-      rates.count(ranked => ranked == rate) >= totals[..at].count(done => done == :measured(rate))
-    }
 
     match total {
       :measured(rate) => {

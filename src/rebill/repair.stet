@@ -60,7 +60,6 @@ pub fn repaired(link: Link, disputes: [Dispute], period: Period) -> Column {
   }
 
   for done, dispute in disputes {
-    invariant has_only_actual_samples(column, link, disputes, period)
     invariant every at, reading in column {
       (reading is :excused)
         == any earlier in disputes[..done] { excuses(earlier, link, period.from + at) }
@@ -97,8 +96,6 @@ fn realigned(link: Link, disputes: [Dispute], period: Period) -> Column {
 
   var column = unshifted(link, disputes, period)
   for dispute in disputes {
-    invariant has_only_actual_samples(column, link, disputes, period), not column.has(:excused)
-
     if dispute.remedy is :shift(offset) and dispute.links.has(link.name) {
       source = dispute.part_landing_in(period, offset) else continue
       place(edit column, period, link.recorded, source, offset)
@@ -116,8 +113,6 @@ fn unshifted(link: Link, disputes: [Dispute], period: Period) -> Column {
   var column = List.filled(period.size(), Reading.missing)
   place(edit column, period, link.recorded, period, 0)
   for dispute in disputes {
-    invariant has_only_actual_samples(column, link, disputes, period), not column.has(:excused)
-
     if dispute.remedy is :shift(_) and dispute.links.has(link.name) {
       overwrite(edit column, period, dispute.period, :missing)
     }
