@@ -28,6 +28,14 @@ test "a month starts at midnight in the contract's zone" {
   expect file.disputes[0].period == Period { from: 0, to: 3 }
 }
 
+test "a month starts at midnight in UTC if no zone is given" {
+  // This is in summer, when London's clocks aren't on UTC.
+  july = valid.replace(`"time_zone": "Europe/Amsterdam",`, "").replace(`"1970-01"`, `"2026-07"`)
+  period = parse(july).months[0].period
+  expect "{slots.timestamp_of(period.from)}" == "2026-07-01T00:00:00Z"
+  expect "{slots.timestamp_of(period.to)}" == "2026-08-01T00:00:00Z"
+}
+
 test "each remedy is read" {
   expect remedy_of(`"excuse"`) == :excuse
   expect remedy_of(`{"shift_minutes": -60}`) == :shift(-12)
@@ -37,6 +45,12 @@ test "each remedy is read" {
   first = `{"time": "1970-01-01T00:00:00Z", "octets": 0}`
   second = `{"time": "1970-01-01T00:05:00Z", "octets": 300}`
   expect remedy_of("\{\"recover_counters\": [{first}, {second}]}") == :recover(series_from(0, [8]))
+}
+
+test "a recovered sample goes to the slot that starts nearest to its time" {
+  clock = each("00:02:30", "00:04:58", "00:05:02", "00:07:29.999")
+  expect remedy_of("\{\"recover_samples\": [\{\"time\": \"1970-01-01T{clock}Z\", \"bps\": 7}]}")
+    == :recover(series_from(1, [7]))
 }
 
 test "a term that's absent, misspelled or out of range is refused" {

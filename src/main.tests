@@ -74,6 +74,19 @@ test "an invoice that the samples don't reproduce is pointed out" with scenarios
   })
 }
 
+test "a month in which more is owed lowers the total" with scenarios {
+  with_tool(() => {
+    months = `"2026-02"}, {"month": "2026-03", "invoiced": 70}`
+    write_file("case", case_json.replace(`"2026-02"}`, months))
+    write_file("samples", "{samples_csv}\na,2026-03-01T00:00:00Z,50000000")
+    result = run_command("case samples")
+    expect result.exit_code == 0
+    expect result.stdout.starts_with("2026-02: credit 20.00\n")
+    expect result.stdout.contains("2026-03: credit -30.00\n")
+    expect result.stdout.ends_with("Total credit: -10.00\n")
+  })
+}
+
 test "a shift that overwrites samples is pointed out" with scenarios {
   with_tool(() => {
     write_file("case", case_json.replace(`"excuse"`, `{"shift_minutes": -5}`))

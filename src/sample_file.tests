@@ -36,3 +36,8 @@ test "a link needs rows, and they have to agree" {
     "a,1970-01-01T00:00:00Z,1\na,1970-01-01T00:01:00Z,2"
   ) fails InvalidSamples.contradiction("a", 0)
 }
+
+test "a row goes to the slot that starts nearest to its time" {
+  clock = each("00:02:30", "00:04:58", "00:05:02", "00:07:29.999")
+  expect link_a("a,1970-01-01T{clock}Z,7") == [Sample { slot: 1, rate: 7 }]
+}

@@ -37,6 +37,12 @@ test "samples that a shift overwrites are counted" {
   expect case_with([dispute_on("a", 0, 4, :shift(1))]).reopen(four_slots).overwritten == 0
 }
 
+test "overwritten samples are counted on every link" {
+  links = ["a", "b", "c"].map(name => link_with(name, [1, 2, 3, 4]))
+  shifts = [dispute_on("b", 0, 1, :shift(1), "one"), dispute_on("c", 0, 2, :shift(2), "two")]
+  expect Case(contract_at(95), links, shifts).reopen(four_slots).overwritten == 3
+}
+
 test "a pool has each link once" {
   link = link_with("a", [1])
   expect Case(contract_at(95), [], []) fails :no_links
