@@ -4,10 +4,12 @@ import ./pool { Column, Reading }
 import ./samples { Link, Series }
 import ./slots { Period }
 
+pub spec fn covers(dispute: Dispute, link: Link, slot: Int) -> Bool {
+  dispute.links.has(link.name) and dispute.period.from <= slot < dispute.period.to
+}
+
 pub spec fn excuses(dispute: Dispute, link: Link, slot: Int) -> Bool {
-  dispute.remedy is :excuse
-    and dispute.links.has(link.name)
-    and dispute.period.from <= slot < dispute.period.to
+  dispute.remedy is :excuse and covers(dispute, link, slot)
 }
 
 pub spec fn has_sample(series: Series, slot: Int, rate: Int) -> Bool {
@@ -16,53 +18,116 @@ pub spec fn has_sample(series: Series, slot: Int, rate: Int) -> Bool {
 
 // True if the dispute recovers this sample, or moves a recorded one to this slot.
 pub spec fn supplies(dispute: Dispute, link: Link, slot: Int, rate: Int) -> Bool {
-  dispute.links.has(link.name) and match dispute.remedy {
+  match dispute.remedy {
     :excuse => false
-    :recover(recovered) => has_sample(recovered, slot, rate)
-    :shift(offset) => dispute.period.from <= slot - offset < dispute.period.to
-      and has_sample(link.recorded, slot - offset, rate)
+    :recover(recovered) => covers(dispute, link, slot) and has_sample(recovered, slot, rate)
+    :shift(offset) =>
+      covers(dispute, link, slot - offset) and has_sample(link.recorded, slot - offset, rate)
   }
 }
 
+// True if this sample was taken in this slot, for all that the disputes say. A recorded sample
+// isn't one if any dispute covers it or puts another in its place, and in a period that's
+// recovered, only a recovered sample is.
 pub spec fn is_actual_sample(link: Link, disputes: [Dispute], slot: Int, rate: Int) -> Bool {
-  has_sample(link.recorded, slot, rate)
-    or any dispute in disputes { supplies(dispute, link, slot, rate) }
+  if disputes.any(dispute => dispute.remedy is :recover(_) and covers(dispute, link, slot)) {
+    return disputes.any(
+      dispute => dispute.remedy is :recover(_) and supplies(dispute, link, slot, rate)
+    )
+  }
+
+  disputes.any(dispute => supplies(dispute, link, slot, rate))
+    or (has_sample(link.recorded, slot, rate)
+      and not disputes.any(dispute => covers(dispute, link, slot))
+      and not disputes.any(dispute => shifted_by(dispute, link, slot) is not none))
 }
 
-spec fn has_only_actual_samples(
-  column: [Reading],
-  link: Link,
-  disputes: [Dispute],
-  period: Period,
-) -> Bool {
-  every at, reading in column {
-    if reading is :measured(rate) { is_actual_sample(link, disputes, period.from + at, rate) }
+// What the link truly has in this slot, with these disputes upheld. An excuse wins over a recovery,
+// that over a shifted sample, and that over a recorded one.
+pub spec fn true_reading(link: Link, disputes: [Dispute], slot: Int) -> Reading {
+  claim (result is :excused) == any dispute in disputes { excuses(dispute, link, slot) }
+  claim if result is :measured(rate) { is_actual_sample(link, disputes, slot, rate) }
+
+  if disputes.any(dispute => excuses(dispute, link, slot)) { return :excused }
+  last_recovered(link, disputes, slot) else realigned_reading(link, disputes, slot)
+}
+
+spec fn realigned_reading(link: Link, disputes: [Dispute], slot: Int) -> Reading {
+  last_shifted(link, disputes, slot) else unshifted_reading(link, disputes, slot)
+}
+
+spec fn unshifted_reading(link: Link, disputes: [Dispute], slot: Int) -> Reading {
+  is_moved = disputes.any(dispute => dispute.remedy is :shift(_) and covers(dispute, link, slot))
+  if is_moved { :missing } else { reading_in(link.recorded, slot) }
+}
+
+spec fn reading_in(series: Series, slot: Int) -> Reading {
+  claim result is not :excused
+  claim if result is :measured(rate) { has_sample(series, slot, rate) }
+  claim every sample in series.samples {
+    if sample.slot == slot { result == :measured(sample.rate) }
   }
+
+  sample = series.samples.first_where(sample => sample.slot == slot) else return :missing
+  :measured(sample.rate)
+}
+
+// What the dispute recovers for this slot, which may be a gap.
+spec fn recovered_by(dispute: Dispute, link: Link, slot: Int) -> Reading? {
+  :recover(recovered) = dispute.remedy else return none
+  if covers(dispute, link, slot) { reading_in(recovered, slot) } else { none }
+}
+
+// The sample that the dispute moves to this slot. A gap that it moves there overwrites nothing.
+spec fn shifted_by(dispute: Dispute, link: Link, slot: Int) -> Reading? {
+  :shift(offset) = dispute.remedy else return none
+  moved = reading_in(link.recorded, slot - offset)
+  if covers(dispute, link, slot - offset) and moved is :measured(_) { moved } else { none }
+}
+
+// A Case has at most one recovery and one shift for a slot. In any other list, the last one wins.
+spec fn last_recovered(link: Link, disputes: [Dispute], slot: Int) -> Reading? {
+  claim (result is none) == every dispute in disputes { recovered_by(dispute, link, slot) is none }
+  claim result is none or any dispute in disputes { recovered_by(dispute, link, slot) == result }
+
+  last = try disputes.last()
+  recovered_by(last, link, slot) else last_recovered(link, disputes[..disputes.size - 1], slot)
+}
+
+spec fn last_shifted(link: Link, disputes: [Dispute], slot: Int) -> Reading? {
+  claim (result is none) == every dispute in disputes { shifted_by(dispute, link, slot) is none }
+  claim result is none or any dispute in disputes { shifted_by(dispute, link, slot) == result }
+
+  last = try disputes.last()
+  shifted_by(last, link, slot) else last_shifted(link, disputes[..disputes.size - 1], slot)
 }
 
 // The link's readings for the period. However the disputes are listed, shifts come first, then
 // recoveries, and then excuses.
 pub fn repaired(link: Link, disputes: [Dispute], period: Period) -> Column {
   claim result.size == period.size()
-  claim has_only_actual_samples(result, link, disputes, period)
-  claim every at, reading in result {
-    (reading is :excused) == any dispute in disputes { excuses(dispute, link, period.from + at) }
-  }
+  claim every at, reading in result { reading == true_reading(link, disputes, period.from + at) }
 
   var column = realigned(link, disputes, period)
-  for dispute in disputes {
-    invariant has_only_actual_samples(column, link, disputes, period), not column.has(:excused)
+  for done, dispute in disputes {
+    invariant every at, reading in column {
+      reading
+        == (last_recovered(link, disputes[..done], period.from + at)
+          else realigned_reading(link, disputes, period.from + at))
+    }
 
     if dispute.remedy is :recover(recovered) and dispute.links.has(link.name) {
-      overwrite(edit column, period, dispute.period, :missing)
-      place(edit column, period, recovered, period, 0)
+      part = dispute.part_landing_in(period, 0) else continue
+      overwrite(edit column, period, part, :missing)
+      place(edit column, period, recovered, part, 0)
     }
   }
 
+  spec unexcused = column
   for done, dispute in disputes {
     invariant every at, reading in column {
-      (reading is :excused)
-        == any earlier in disputes[..done] { excuses(earlier, link, period.from + at) }
+      is_excused = disputes[..done].any(earlier => excuses(earlier, link, period.from + at))
+      reading == if is_excused { :excused } else { unexcused[at] }
     }
 
     if dispute.remedy is :excuse and dispute.links.has(link.name) {
@@ -91,11 +156,19 @@ pub fn overwritten_count(link: Link, disputes: [Dispute], period: Period) -> Siz
 
 // The recorded samples, each at its true time.
 fn realigned(link: Link, disputes: [Dispute], period: Period) -> Column {
-  claim result.size == period.size(), not result.has(:excused)
-  claim has_only_actual_samples(result, link, disputes, period)
+  claim result.size == period.size()
+  claim every at, reading in result {
+    reading == realigned_reading(link, disputes, period.from + at)
+  }
 
   var column = unshifted(link, disputes, period)
-  for dispute in disputes {
+  for done, dispute in disputes {
+    invariant every at, reading in column {
+      reading
+        == (last_shifted(link, disputes[..done], period.from + at)
+          else unshifted_reading(link, disputes, period.from + at))
+    }
+
     if dispute.remedy is :shift(offset) and dispute.links.has(link.name) {
       source = dispute.part_landing_in(period, offset) else continue
       place(edit column, period, link.recorded, source, offset)
@@ -107,12 +180,18 @@ fn realigned(link: Link, disputes: [Dispute], period: Period) -> Column {
 
 // The recorded samples that no shift moves.
 fn unshifted(link: Link, disputes: [Dispute], period: Period) -> Column {
-  claim result.size == period.size(), not result.has(:excused)
-  claim has_only_actual_samples(result, link, disputes, period)
+  claim result.size == period.size()
+  claim every at, reading in result {
+    reading == unshifted_reading(link, disputes, period.from + at)
+  }
 
   var column = List.filled(period.size(), Reading.missing)
   place(edit column, period, link.recorded, period, 0)
-  for dispute in disputes {
+  for done, dispute in disputes {
+    invariant every at, reading in column {
+      reading == unshifted_reading(link, disputes[..done], period.from + at)
+    }
+
     if dispute.remedy is :shift(_) and dispute.links.has(link.name) {
       overwrite(edit column, period, dispute.period, :missing)
     }
@@ -138,10 +217,14 @@ fn place(edit column: [Reading], period: Period, series: Series, source: Period,
   proved require column.size == period.size()
   proved require period.from <= source.from + offset, source.to + offset <= period.to
   claim every at, now in column {
-    now == (old column)[at]
-      or (now is :measured(rate)
-        and source.from <= period.from + at - offset < source.to
-        and has_sample(series, period.from + at - offset, rate))
+    slot = period.from + at - offset
+    moved = reading_in(series, slot)
+    now
+      == if source.from <= slot < source.to and moved is :measured(_) {
+        moved
+      } else {
+        (old column)[at]
+      }
   }
 
   for sample in series.within(source) {

@@ -30,6 +30,10 @@ test "what a recovery can't replace is missing" {
   expect after([dispute_on("a", 1, 4, :recover(series_from(1, [7, none, 0])))]) == "1 7 - 0 5 -"
 }
 
+test "a recovery changes nothing outside its period" {
+  expect after([dispute_on("a", 1, 2, :recover(series_from(0, [7, 8, 9])))]) == "1 8 3 4 5 -"
+}
+
 test "a shift leaves a gap behind" {
   expect after([dispute_on("a", 2, 5, :shift(1))]) == "1 2 - 3 4 5"
 }
