@@ -9,7 +9,42 @@ pub type GapRule =
   | quietest  // A gap ranks as the month's quietest total.
   | busiest   // A gap ranks as the month's busiest total.
 
+spec fn measured_in(totals: [Total]) -> [i128] {
+  totals.filter_map(total => if total is :measured(rate) { rate } else { none })
+}
+
+// What stands in for a gap at this position, if anything does.
+spec fn stand_in_at(totals: [Total], rule: GapRule, at: Int) -> i128? {
+  require 0 <= at <= totals.size
+
+  measured = measured_in(totals)
+  match rule {
+    :refuse | :skip => none
+    :previous => measured_in(totals[..at]).last() else measured.first()
+    :quietest => measured.first_where(rate => measured.all(other => rate <= other))
+    :busiest => measured.first_where(rate => measured.all(other => rate >= other))
+  }
+}
+
+// The rates that the contract ranks, for the first `count` slots.
+pub spec fn ranked_rates(totals: [Total], rule: GapRule, count: Int) -> [i128] {
+  require 0 <= count <= totals.size
+
+  if count == 0 { return [] }
+  earlier = ranked_rates(totals, rule, count - 1)
+  match totals[count - 1] {
+    :measured(rate) => earlier + [rate]
+    :missing => if stand_in_at(totals, rule, count - 1) is some(rate) {
+      earlier + [rate]
+    } else {
+      earlier
+    }
+    :excused => earlier
+  }
+}
+
 fn measured_rates(totals: [Total]) -> List<i128> {
+  claim result == measured_in(totals)
   claim result.size == totals.count(total => total is :measured(_))
   claim every rate in result { totals.has(:measured(rate)) }
   claim every rate: i128 {
@@ -25,6 +60,7 @@ pub fn rates_to_rank(totals: [Total], rule: GapRule) -> List<i128>? {
   spec missing_count = totals.count(total => total is :missing)
 
   claim (result is none) == (rule is :refuse and totals.has(:missing))
+  claim if result is some(rates) { rates == ranked_rates(totals, rule, totals.size) }
   claim if result is some(rates) {
     every rate in rates { totals.has(:measured(rate)) }
   }
@@ -50,9 +86,16 @@ pub fn rates_to_rank(totals: [Total], rule: GapRule) -> List<i128>? {
     :busiest => measured.max()
   }
 
+  prove if first_stand_in is none {
+    every count in 0..=totals.size {
+      ranked_rates(totals, rule, count) == measured_in(totals[..count])
+    }
+  }
+
   var stand_in = first_stand_in else return measured
   var rates = List<i128>()
   for at, total in totals {
+    invariant rates == ranked_rates(totals, rule, at), stand_in_at(totals, rule, at) == stand_in
     invariant rates.size
       == totals[..at].count(done => done is :measured(_))
         + totals[..at].count(done => done is :missing)
