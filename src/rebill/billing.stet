@@ -3,7 +3,7 @@ import ./disputes { Dispute }
 import ./gaps { GapRule }
 import ./pool { Column, Total }
 import ./ranking { Percentile }
-import ./repair
+import ./repair { true_reading }
 import ./samples { Link, Rate }
 import ./slots { Period, Slot }
 import ./tariff { Price, Tariff }
@@ -37,31 +37,90 @@ pub fn Bill.price(self) -> Price? {
   if @outcome is :priced(charge) { charge.price } else { none }
 }
 
+// What the pool truly has in this slot, with these disputes upheld.
+pub spec fn true_total(links: [Link], disputes: [Dispute], slot: Int) -> Total {
+  if links.any(link => true_reading(link, disputes, slot) is :excused) { return :excused }
+  if links.any(link => true_reading(link, disputes, slot) is :missing) { return :missing }
+
+  // No pool that fits in memory has a sum too wide for a Total.
+  sum = links.sum(link => pool.rate_in(true_reading(link, disputes, slot)))
+  if i128.of(sum) is some(total) { :measured(total) } else { :missing }
+}
+
+pub spec fn true_totals(links: [Link], disputes: [Dispute], period: Period) -> [Total] {
+  range_list(period.from, period.to).map(slot => true_total(links, disputes, slot))
+}
+
+// Why the contract gives these totals no price, or none if it gives one.
+spec fn why_unpriced(contract: Contract, totals: [Total]) -> Unpriced? {
+  if contract.gap_rule is :refuse and totals.has(:missing) { return :has_gaps }
+  rates = gaps.ranked_rates(totals, contract.gap_rule, totals.size)
+  rate = ranking.rate_at_rank(rates, contract.percentile) else return :no_samples
+  if tariff.is_too_large(contract.tariff, rate) { :too_large } else { none }
+}
+
+// The price in cents that the contract gives these totals.
+pub spec fn cents_for(contract: Contract, totals: [Total]) -> Int? {
+  if why_unpriced(contract, totals) is not none { return none }
+  rates = gaps.ranked_rates(totals, contract.gap_rule, totals.size)
+  tariff.exact_cents(contract.tariff, try ranking.rate_at_rank(rates, contract.percentile))
+}
+
+// True if the outcome is what the contract makes of these totals, which are the period's.
+spec fn is_outcome_for(
+  outcome: Outcome,
+  contract: Contract,
+  totals: [Total],
+  period: Period,
+) -> Bool {
+  rates = gaps.ranked_rates(totals, contract.gap_rule, totals.size)
+  match outcome {
+    :unpriced(why) => why_unpriced(contract, totals) == why
+    :priced(charge) => why_unpriced(contract, totals) is none
+      and charge.ranked == rates.size
+      and charge.discarded == ranking.free_count(rates.size, contract.percentile)
+      and ranking.is_highest_left(charge.rate, rates, charge.discarded)
+      and totals.find_where(total => total == :measured(charge.rate)) == charge.slot - period.from
+      and charge.price.units == tariff.exact_cents(contract.tariff, charge.rate)
+  }
+}
+
+// True if the bill follows the contract's gap rule, percentile and tariff, and counts its slots.
+pub spec fn Bill.follows(self, contract: Contract, totals: [Total], period: Period) -> Bool {
+  is_outcome_for(@outcome, contract, totals, period)
+    and @price()?.units == cents_for(contract, totals)
+    and @coverage.measured == totals.count(total => total is :measured(_))
+    and @coverage.missing == totals.count(total => total is :missing)
+    and @coverage.excused == totals.count(total => total is :excused)
+}
+
+// True unless the bill is for something other than the sum of an actual sample from each link, all
+// from one slot of the period in which no link is excused.
+pub spec fn Bill.is_for_real_traffic(
+  self,
+  links: [Link],
+  disputes: [Dispute],
+  period: Period,
+) -> Bool {
+  :priced(charge) = @outcome else return true
+  period.from <= charge.slot < period.to
+    and charge.rate == charge.link_rates.sum()
+    and charge.link_rates.size == links.size
+    and every index, link in links {
+      repair.is_actual_sample(link, disputes, charge.slot, charge.link_rates[index])
+        and not disputes.any(dispute => repair.excuses(dispute, link, charge.slot))
+    }
+}
+
 // The bill for a pool of links, with these disputes upheld.
 pub fn bill(contract: Contract, links: [Link], disputes: [Dispute], period: Period) -> Bill {
-  // The billed rate is the sum of an actual sample from each link, all from one slot of the period.
-  claim if result.outcome is :priced(charge) {
-    period.from <= charge.slot < period.to
-      and charge.rate == charge.link_rates.sum()
-      and charge.link_rates.size == links.size
-      and every index, link in links {
-        repair.is_actual_sample(link, disputes, charge.slot, charge.link_rates[index])
-      }
-  }
-
-  // No link is excused in that slot.
-  claim if result.outcome is :priced(charge) {
-    every link in links {
-      every dispute in disputes { not repair.excuses(dispute, link, charge.slot) }
-    }
-  }
-
-  claim if result.outcome is :priced(charge) {
-    charge.price.units == tariff.exact_cents(contract.tariff, charge.rate)
-  }
+  claim result.follows(contract, true_totals(links, disputes, period), period)
+  claim result.is_for_real_traffic(links, disputes, period)
 
   columns = links.map(link => repair.repaired(link, disputes, period))
   totals = pool.totals_of(columns, period.size())
+  prove every at, total in totals { total == true_total(links, disputes, period.from + at) }
+  prove totals == true_totals(links, disputes, period)
   Bill { coverage: coverage_of(totals), outcome: outcome_of(contract, columns, totals, period) }
 }
 
@@ -79,12 +138,8 @@ fn outcome_of(contract: Contract, columns: [Column], totals: [Total], period: Pe
     if total is :measured(sum) { pool.is_simultaneous_sum(sum, columns, at) }
   }
 
-  claim if result is :priced(charge) {
-    gaps.rates_to_rank(totals, contract.gap_rule) is some(rates)
-      and charge.ranked == rates.size
-      and charge.discarded == ranking.discard_count(rates.size, contract.percentile)
-      and ranking.is_highest_left(charge.rate, rates, charge.discarded)
-  }
+  claim is_outcome_for(result, contract, totals, period)
+  claim if result is :priced(charge) { cents_for(contract, totals) == charge.price.units }
 
   rates = gaps.rates_to_rank(totals, contract.gap_rule) else return :unpriced(:has_gaps)
   billed = ranking.highest_left(rates, contract.percentile) else return :unpriced(:no_samples)

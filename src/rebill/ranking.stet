@@ -10,6 +10,7 @@ const whole = 1_000_000
 pub fn discard_count(count: Size, percentile: Percentile) -> Size {
   // It's as many as fit in the share above the percentile, and one more wouldn't fit.
   claim result * whole <= count * (whole - percentile.units) < (result + 1) * whole
+  claim result == free_count(count, percentile)
   claim result < count or count == 0
 
   count.mul_div(whole - percentile.units, whole, :floor) else never
@@ -20,8 +21,19 @@ pub spec fn is_highest_left(rate: Int, rates: [i128], discarded: Int) -> Bool {
   rates.count(other => other > rate) <= discarded < rates.count(other => other >= rate)
 }
 
+// The most of `count` rates that fit in the share above the percentile.
+pub spec fn free_count(count: Int, percentile: Percentile) -> Int {
+  count * (1_000_000 - percentile.units) / 1_000_000
+}
+
+// The rate that the contract bills, or none if there are no rates.
+pub spec fn rate_at_rank(rates: [i128], percentile: Percentile) -> i128? {
+  rates.first_where(rate => is_highest_left(rate, rates, free_count(rates.size, percentile)))
+}
+
 // Discards the busiest rates and returns the highest one left, or none if there are no rates.
 pub fn highest_left(rates: [i128], percentile: Percentile) -> i128? {
+  claim result == rate_at_rank(rates, percentile)
   claim (result is none) == rates.is_empty()
   claim if result is some(rate) { rates.has(rate) }
   claim if result is some(rate) {
@@ -31,5 +43,22 @@ pub fn highest_left(rates: [i128], percentile: Percentile) -> i128? {
   if rates.is_empty() { return none }
   ascending = rates.sorted()
   at = rates.size - 1 - discard_count(rates.size, percentile)
+  proof only_one_rate_has_the_rank(ascending[at], rates, percentile)
   ascending[at]
+}
+
+proof fn only_one_rate_has_the_rank(rate: i128, rates: [i128], percentile: Percentile) {
+  require rates.has(rate), is_highest_left(rate, rates, free_count(rates.size, percentile))
+
+  claim rate_at_rank(rates, percentile) == rate
+
+  if rate_at_rank(rates, percentile) is some(first) {
+    prove if rate < first {
+      rates.count(other => other >= first) <= rates.count(other => other > rate)
+    }
+
+    prove if first < rate {
+      rates.count(other => other >= rate) <= rates.count(other => other > first)
+    }
+  }
 }

@@ -30,8 +30,15 @@ pub spec fn exact_cents(tariff: Tariff, rate: Int) -> Int {
   tariff.base_fee.units + (trillionths + 5_000_000_000) / 10_000_000_000
 }
 
+// True if the rate, rounded up to a step, or its price in cents needs more than 64 bits.
+pub spec fn is_too_large(tariff: Tariff, rate: Int) -> Bool {
+  steps = max(rate - tariff.commit_mbps.units, 0).ceil_div(tariff.step_mbps.units)
+  max(rate, max(steps * tariff.step_mbps.units, exact_cents(tariff, rate))) > Int.max_value()
+}
+
 // Returns none if the amounts are too large for 64 bits.
 pub fn Tariff.price(self, rate: Rate) -> Price? {
+  claim (result is none) == is_too_large(self, rate)
   claim if result is some(price) { price.units == exact_cents(self, rate) }
   claim if rate <= @commit_mbps.units { result == @base_fee }
 
