@@ -1,5 +1,5 @@
 // Works out one period's bill: repair, pool, fill the gaps, rank and price.
-import ./disputes { Dispute }
+import ./disputes { Dispute, have_no_conflict }
 import ./gaps { GapRule }
 import ./pool { Column, Total }
 import ./ranking { Percentile }
@@ -154,4 +154,32 @@ fn outcome_of(contract: Contract, columns: [Column], totals: [Total], period: Pe
     discarded: ranking.discard_count(rates.size, contract.percentile),
     price,
   })
+}
+
+// If disputes don't conflict, a period's totals depend only on which of them touch it.
+pub proof fn same_totals(
+  links: [Link],
+  a: [Dispute],
+  b: [Dispute],
+  all: [Dispute],
+  period: Period,
+) {
+  require have_no_conflict(all)
+  require every dispute in a {
+    all.has(dispute) and (b.has(dispute) or not dispute.touches(period))
+  }
+
+  require every dispute in b {
+    all.has(dispute) and (a.has(dispute) or not dispute.touches(period))
+  }
+
+  claim true_totals(links, a, period) == true_totals(links, b, period)
+
+  prove every slot in period.from..period.to {
+    true_total(links, a, slot) == true_total(links, b, slot)
+  } by {
+    prove every link in links { true_reading(link, a, slot) == true_reading(link, b, slot) } by {
+      repair.same_reading(link, a, b, all, slot)
+    }
+  }
 }

@@ -20,8 +20,27 @@ pub fn Dispute.part_landing_in(self, period: Period, offset: Offset) -> Period? 
   if from < to { Period { from, to } } else { none }
 }
 
+// True if the slot is in the dispute's period, or is where a shift takes a slot of that period.
+pub spec fn Dispute.reaches(self, slot: Int) -> Bool {
+  @period.from <= slot < @period.to or @lands_on(slot)
+}
+
+spec fn Dispute.lands_on(self, slot: Int) -> Bool {
+  @remedy is :shift(offset) and @period.from <= slot - offset < @period.to
+}
+
 // True if the dispute could change a slot of this period. A shift can carry samples into it.
 pub fn Dispute.touches(self, period: Period) -> Bool {
+  claim result == any slot in period.from..period.to { @reaches(slot) }
+
+  spec first = max(@period.from, period.from)
+  spec first_landed =
+    max(@period.from + (if @remedy is :shift(offset) { offset } else { 0 }), period.from)
+  prove if @period.overlaps(period) { @reaches(first) }
+  prove if @remedy is :shift(offset) and @part_landing_in(period, offset) is not none {
+    @reaches(first_landed)
+  }
+
   @period.overlaps(period)
     or (@remedy is :shift(offset) and @part_landing_in(period, offset) is not none)
 }
@@ -39,5 +58,11 @@ pub fn Dispute.conflicts_with(self, other: Dispute) -> Bool {
         and other.period.from + other_offset < @period.to + offset
       @period.overlaps(other.period) or land_together
     }
+  }
+}
+
+pub spec fn have_no_conflict(disputes: [Dispute]) -> Bool {
+  every at, dispute in disputes {
+    every earlier in 0..at { not disputes[earlier].conflicts_with(dispute) }
   }
 }

@@ -1,6 +1,6 @@
 // The library's entry point. Build a Case, and then reopen each billing period.
-import ./billing { Bill, Contract }
-import ./disputes { Dispute }
+import ./billing { Bill, Contract, true_totals }
+import ./disputes { Dispute, have_no_conflict }
 import ./findings { Finding, Hearing }
 import ./repair
 import ./samples { Link }
@@ -13,6 +13,7 @@ pub type Case {
   pub readonly links: List<Link>,
   pub readonly disputes: List<Dispute>,
 }
+  claim have_no_conflict(@disputes)
 
 pub table Flaw    | message: Str {
   repeated_id     | "has the same id as another"
@@ -49,6 +50,8 @@ pub fn Case.new(contract: Contract, take links: List<Link>, take disputes: List<
   }
 
   for at, dispute in disputes {
+    invariant have_no_conflict(disputes[..at])
+
     earlier = disputes[..at]
     if flaw_in(dispute, earlier, link_names) is some(flaw) {
       fail InvalidCase.flawed_dispute(dispute.id, flaw)
@@ -83,22 +86,24 @@ pub data Rebill {
 
 // Bills the period again. The credit is against `invoiced`, or without it, the original bill.
 pub fn Case.reopen(self, period: Period, invoiced: Price? = none) -> Rebill {
-  spec paid = invoiced else billing.bill(@contract, @links, [], period).price()
+  // Each bill follows the contract, for the samples as recorded and with every dispute upheld.
+  claim result.original.follows(@contract, true_totals(@links, [], period), period)
+  claim result.corrected.follows(@contract, true_totals(@links, @disputes, period), period)
 
-  claim if paid is some(before) and result.corrected.price() is some(after) {
+  // Neither is for traffic that was made up, and no sample that's disputed sets the corrected one.
+  claim result.original.is_for_real_traffic(@links, [], period)
+  claim result.corrected.is_for_real_traffic(@links, @disputes, period)
+
+  claim result.invoiced == invoiced
+  claim if (invoiced else result.original.price()) is some(before)
+      and result.corrected.price() is some(after) {
     result.credit is some(credit) and credit.units == before.units - after.units
   } else {
     result.credit is none
   }
 
-  // No excuse is lost in choosing the disputes that touch this period.
-  claim if result.corrected.outcome is :priced(charge) {
-    every link in @links {
-      every dispute in @disputes { not repair.excuses(dispute, link, charge.slot) }
-    }
-  }
-
   relevant = @disputes.filter(dispute => dispute.touches(period))
+  proof billing.same_totals(@links, relevant, @disputes, @disputes, period)
   original = billing.bill(@contract, @links, [], period)
   corrected = billing.bill(@contract, @links, relevant, period)
   credit = credit_for(invoiced else original.price(), corrected.price())

@@ -1,5 +1,5 @@
 // Applies disputes to one link's samples.
-import ./disputes { Dispute, Offset }
+import ./disputes { Dispute, Offset, have_no_conflict }
 import ./pool { Column, Reading }
 import ./samples { Link, Series }
 import ./slots { Period }
@@ -229,5 +229,46 @@ fn place(edit column: [Reading], period: Period, series: Series, source: Period,
 
   for sample in series.within(source) {
     column[sample.slot + offset - period.from] = :measured(sample.rate)
+  }
+}
+
+// If disputes don't conflict, a reading depends only on which of them reach its slot.
+pub proof fn same_reading(link: Link, a: [Dispute], b: [Dispute], all: [Dispute], slot: Int) {
+  require have_no_conflict(all)
+  require every dispute in a {
+    all.has(dispute) and (b.has(dispute) or not dispute.reaches(slot))
+  }
+
+  require every dispute in b {
+    all.has(dispute) and (a.has(dispute) or not dispute.reaches(slot))
+  }
+
+  claim true_reading(link, a, slot) == true_reading(link, b, slot)
+
+  prove every one in all {
+    every other in all { give_one_account(one, other, link, slot) }
+  } by {
+    no_two_accounts(all, link, slot)
+  }
+
+  prove last_recovered(link, a, slot) == last_recovered(link, b, slot)
+  prove last_shifted(link, a, slot) == last_shifted(link, b, slot)
+  prove unshifted_reading(link, a, slot) == unshifted_reading(link, b, slot)
+}
+
+spec fn give_one_account(a: Dispute, b: Dispute, link: Link, slot: Int) -> Bool {
+  (recovered_by(a, link, slot) is none
+      or recovered_by(b, link, slot) is none
+      or recovered_by(a, link, slot) == recovered_by(b, link, slot))
+    and (shifted_by(a, link, slot) is none
+      or shifted_by(b, link, slot) is none
+      or shifted_by(a, link, slot) == shifted_by(b, link, slot))
+}
+
+proof fn no_two_accounts(disputes: [Dispute], link: Link, slot: Int) {
+  require have_no_conflict(disputes)
+
+  claim every i in 0..disputes.size {
+    every j in 0..disputes.size { give_one_account(disputes[i], disputes[j], link, slot) }
   }
 }
