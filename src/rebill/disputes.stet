@@ -48,6 +48,16 @@ pub fn Dispute.touches(self, period: Period) -> Bool {
 // True if the two give different accounts of one slot or one sample, so that their order would
 // decide the bill.
 pub fn Dispute.conflicts_with(self, other: Dispute) -> Bool {
+  spec share_a_slot = max(@period.from, other.period.from) < min(@period.to, other.period.to)
+
+  claim result
+    == (@links.any(link => other.links.has(link))
+      and if @remedy is :shift(_) and other.remedy is :shift(_) {
+        share_a_slot or any slot: Int { @lands_on(slot) and other.lands_on(slot) }
+      } else {
+        share_a_slot and @remedy is :recover(_) and other.remedy is :recover(_)
+      })
+
   if not @links.any(link => other.links.has(link)) { return false }
   match @remedy {
     :excuse => false
@@ -56,6 +66,8 @@ pub fn Dispute.conflicts_with(self, other: Dispute) -> Bool {
       :shift(other_offset) = other.remedy else return false
       land_together = @period.from + offset < other.period.to + other_offset
         and other.period.from + other_offset < @period.to + offset
+      spec first = max(@period.from + offset, other.period.from + other_offset)
+      prove if land_together { @lands_on(first) and other.lands_on(first) }
       @period.overlaps(other.period) or land_together
     }
   }

@@ -13,7 +13,26 @@ pub type Case {
   pub readonly links: List<Link>,
   pub readonly disputes: List<Dispute>,
 }
-  claim have_no_conflict(@disputes)
+  claim is_valid_case(@links, @disputes)
+
+spec fn is_valid_case(links: [Link], disputes: [Dispute]) -> Bool {
+  links.size > 0
+    and (every at, link in links { links[..at].all(earlier => earlier.name != link.name) })
+    and (every at, dispute in disputes { disputes[..at].all(earlier => earlier.id != dispute.id) })
+    and disputes.all(dispute => is_usable(dispute, links))
+    and have_no_conflict(disputes)
+}
+
+// True if the dispute is about the contract's links, and each sample that it recovers has one
+// place.
+spec fn is_usable(dispute: Dispute, links: [Link]) -> Bool {
+  if dispute.links.size == 0 { return false }
+  if not dispute.links.all(name => links.any(link => link.name == name)) { return false }
+  :recover(recovered) = dispute.remedy else return true
+  every sample in recovered.samples {
+    dispute.links.size == 1 and dispute.period.from <= sample.slot < dispute.period.to
+  }
+}
 
 pub table Flaw    | message: Str {
   repeated_id     | "has the same id as another"
@@ -42,15 +61,28 @@ InvalidCase is Shown {
 
 // Refuses a case that could be read in two ways, or that has a correction which wouldn't be used.
 pub fn Case.new(contract: Contract, take links: List<Link>, take disputes: List<Dispute>) -> Case {
+  claim succeeds == is_valid_case(old links, old disputes)
+  claim if succeeds {
+    result.contract == contract and result.links == old links and result.disputes == old disputes
+  }
+
   if links.is_empty() { fail InvalidCase.no_links }
   var link_names = Set<Text>()
-  for link in links {
+  for at, link in links {
+    invariant every name: Text {
+      link_names.has(name) == links[..at].any(done => done.name == name)
+    }
+
+    invariant every index in 0..at {
+      links[..index].all(earlier => earlier.name != links[index].name)
+    }
+
     if link_names.has(link.name) { fail InvalidCase.repeated_link(link.name) }
     link_names.add(link.name)
   }
 
   for at, dispute in disputes {
-    invariant have_no_conflict(disputes[..at])
+    invariant is_valid_case(links, disputes[..at])
 
     earlier = disputes[..at]
     if flaw_in(dispute, earlier, link_names) is some(flaw) {

@@ -15,6 +15,10 @@ pub data Contradiction { slot: Slot }
 // Takes samples in any order. An exact repeat counts once, as where two exports overlap. Two rates
 // for one slot are refused, since choosing either could change the bill.
 pub fn Series.of(samples: [Sample]) -> Series {
+  claim fails == any one in samples {
+    any other in samples { one.slot == other.slot and one.rate != other.rate }
+  }
+
   claim if succeeds {
     every sample in samples { result.samples.has(sample) }
   }
