@@ -78,3 +78,9 @@ pub spec fn have_no_conflict(disputes: [Dispute]) -> Bool {
     every earlier in 0..at { not disputes[earlier].conflicts_with(dispute) }
   }
 }
+
+pub spec fn have_distinct_ids(disputes: [Dispute]) -> Bool {
+  every at, dispute in disputes {
+    every earlier in 0..at { disputes[earlier].id != dispute.id }
+  }
+}

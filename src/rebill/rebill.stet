@@ -1,7 +1,7 @@
 // The library's entry point. Build a Case, and then reopen each billing period.
 import ./billing { Bill, Contract, true_totals }
-import ./disputes { Dispute, have_no_conflict }
-import ./findings { Finding, Hearing }
+import ./disputes { Dispute, have_distinct_ids, have_no_conflict }
+import ./findings { Finding, Hearing, mattered_in, untouched_are_ignored }
 import ./repair
 import ./samples { Link }
 import ./slots { Period }
@@ -18,7 +18,7 @@ pub type Case {
 spec fn is_valid_case(links: [Link], disputes: [Dispute]) -> Bool {
   links.size > 0
     and (every at, link in links { links[..at].all(earlier => earlier.name != link.name) })
-    and (every at, dispute in disputes { disputes[..at].all(earlier => earlier.id != dispute.id) })
+    and have_distinct_ids(disputes)
     and disputes.all(dispute => is_usable(dispute, links))
     and have_no_conflict(disputes)
 }
@@ -118,6 +118,8 @@ pub data Rebill {
 
 // Bills the period again. The credit is against `invoiced`, or without it, the original bill.
 pub fn Case.reopen(self, period: Period, invoiced: Price? = none) -> Rebill {
+  spec whole = Hearing { contract: @contract, links: @links, disputes: @disputes, period }
+
   // Each bill follows the contract, for the samples as recorded and with every dispute upheld.
   claim result.original.follows(@contract, true_totals(@links, [], period), period)
   claim result.corrected.follows(@contract, true_totals(@links, @disputes, period), period)
@@ -134,6 +136,16 @@ pub fn Case.reopen(self, period: Period, invoiced: Price? = none) -> Rebill {
     result.credit is none
   }
 
+  // Each dispute that touches the period has a finding, with the right prices and verdict.
+  claim result.findings.map(finding => (finding.dispute_id, finding.period))
+    == @disputes
+      .filter(dispute => dispute.touches(period))
+      .map(dispute => (dispute.id, dispute.period))
+  claim every finding in result.findings { whole.bears_out(finding, result.findings) }
+
+  // Pressing only the disputes that mattered gets the corrected price.
+  claim whole.cents_if(id => mattered_in(result.findings, id)) == result.corrected.price()?.units
+
   relevant = @disputes.filter(dispute => dispute.touches(period))
   proof billing.same_totals(@links, relevant, @disputes, @disputes, period)
   original = billing.bill(@contract, @links, [], period)
@@ -141,7 +153,19 @@ pub fn Case.reopen(self, period: Period, invoiced: Price? = none) -> Rebill {
   credit = credit_for(invoiced else original.price(), corrected.price())
   hearing = Hearing { contract: @contract, links: @links, disputes: relevant, period }
   overwritten = @links.sum(link => repair.overwritten_count(link, relevant, period))
-  Rebill { original, corrected, invoiced, credit, findings: hearing.findings(), overwritten }
+  findings = hearing.findings()
+  proof untouched_are_ignored(whole, hearing, id => mattered_in(findings, id))
+  prove every finding in findings { whole.bears_out(finding, findings) } by {
+    untouched_are_ignored(whole, hearing, id => id == finding.dispute_id)
+    untouched_are_ignored(whole, hearing, id => id != finding.dispute_id)
+    untouched_are_ignored(
+      whole,
+      hearing,
+      id => id != finding.dispute_id and mattered_in(findings, id),
+    )
+  }
+
+  Rebill { original, corrected, invoiced, credit, findings, overwritten }
 }
 
 fn credit_for(paid: Price?, owed: Price?) -> Money? { (try paid) - (try owed) }
