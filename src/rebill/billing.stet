@@ -183,3 +183,15 @@ pub proof fn same_totals(
     }
   }
 }
+
+pub proof fn order_of_links_is_ignored(a: [Link], b: [Link], disputes: [Dispute], period: Period) {
+  require is_permutation(a, b)
+
+  claim true_totals(a, disputes, period) == true_totals(b, disputes, period)
+
+  prove every slot in period.from..period.to {
+    true_total(a, disputes, slot) == true_total(b, disputes, slot)
+  } by {
+    permutation_sum(a, b, link => pool.rate_in(true_reading(link, disputes, slot)))
+  }
+}

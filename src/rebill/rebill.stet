@@ -169,3 +169,17 @@ pub fn Case.reopen(self, period: Period, invoiced: Price? = none) -> Rebill {
 }
 
 fn credit_for(paid: Price?, owed: Price?) -> Money? { (try paid) - (try owed) }
+
+pub proof fn order_doesnt_change_a_price(a: Case, b: Case, period: Period) {
+  require a.contract == b.contract
+  require is_permutation(a.links, b.links), is_permutation(a.disputes, b.disputes)
+
+  claim if a.reopen(period) returns one and b.reopen(period) returns other {
+    one.original.price() == other.original.price()
+      and one.corrected.price() == other.corrected.price()
+  }
+
+  billing.same_totals(a.links, a.disputes, b.disputes, a.disputes, period)
+  billing.order_of_links_is_ignored(a.links, b.links, [], period)
+  billing.order_of_links_is_ignored(a.links, b.links, b.disputes, period)
+}

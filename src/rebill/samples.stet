@@ -39,6 +39,16 @@ pub fn Series.of(samples: [Sample]) -> Series {
   Series { samples: kept }
 }
 
+pub proof fn order_and_repeats_are_ignored(a: [Sample], b: [Sample]) {
+  require a.all(sample => b.has(sample)), b.all(sample => a.has(sample))
+
+  claim if Series.of(a) returns series { Series.of(b) == series }
+
+  if Series.of(a) returns one and Series.of(b) returns other {
+    same_members_sorted(one.samples, other.samples, (x, y) => x.slot < y.slot)
+  }
+}
+
 pub fn Series.within(self, period: Period) -> [Sample] {
   claim every sample in result { period.has(sample.slot) and @samples.has(sample) }
   claim every sample in @samples {
