@@ -4,12 +4,37 @@ import ./slots
 
 pub data Poll { time: Moment, octets: u64 }
 
+spec fn is_measured_by(sample: Sample, polls: [Poll]) -> Bool {
+  any earlier in polls {
+    any later in polls {
+      slots.nearest(earlier.time) == sample.slot
+        and slots.nearest(later.time) == sample.slot + 1
+        and is_mean_rate(sample.rate, earlier, later)
+    }
+  }
+}
+
+// True if the counter went up at this many bits per second, rounded down.
+spec fn is_mean_rate(rate: Int, earlier: Poll, later: Poll) -> Bool {
+  micros = (later.time - earlier.time).micros()
+  bits = (later.octets - earlier.octets) * 8
+  rate * micros <= bits * 1_000_000 < (rate + 1) * micros
+}
+
 // Takes polls in any order, and returns a sample for each slot that has one at both ends. Two
 // different polls for one slot are refused, since choosing either could change the bill.
 pub fn recover(polls: [Poll]) -> Series {
+  // Each sample is the mean rate between a poll at the start of its slot and one at the end, so
+  // it's never made up, or taken across a reset.
+  claim if succeeds {
+    every sample in result.samples { is_measured_by(sample, polls) }
+  }
+
   var ordered = polls.sorted_by(poll => poll.time), recovered = List<Sample>()
   ordered.dedup()
   for at in 1..ordered.size {
+    invariant every sample in recovered { is_measured_by(sample, polls) }
+
     slot = slots.nearest(ordered[at - 1].time)
     next_slot = slots.nearest(ordered[at].time)
     if next_slot == slot { fail Contradiction { slot } }
@@ -24,7 +49,9 @@ pub fn recover(polls: [Poll]) -> Series {
 // The mean rate, rounded down. It's none unless the polls are one slot apart, to the nearest slot.
 fn rate_between(earlier: Poll, later: Poll) -> Rate? {
   // A counter that went down was reset, so the traffic is unknown. It's neither a spike nor a zero.
-  claim if later.octets < earlier.octets { result is none }
+  claim (result is none)
+    == (later.octets < earlier.octets or not (150s <= later.time - earlier.time < 450s))
+  claim if result is some(rate) { is_mean_rate(rate, earlier, later) }
 
   elapsed = later.time - earlier.time
   if later.octets < earlier.octets or not (150s <= elapsed < 450s) { return none }

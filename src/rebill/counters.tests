@@ -14,11 +14,15 @@ test "a rate goes by the time that really passed" {
 
 test "traffic isn't spread over a missed poll" {
   expect recovered_from([(0, 0), (600, 6000), (900, 9000)]) == [(2, 80)]
+  expect recovered_from([(149, 0), (450, 6000)]).is_empty()
 }
 
 test "polls in neighboring slots give no sample if they're far from five minutes apart" {
   expect recovered_from([(149, 0), (151, 6000)]).is_empty()
   expect recovered_from([(-149, 0), (449, 6000)]).is_empty()
+  expect recovered_from([(100, 0), (249, 6000)]).is_empty()
+  expect recovered_from([(-50, 0), (400, 6000)]).is_empty()
+  expect recovered_from([(-50, 0), (399, 6000)]) == [(0, 106)]
 }
 
 test "polls may be repeated or out of order, but mustn't disagree" {
@@ -29,4 +33,30 @@ test "polls may be repeated or out of order, but mustn't disagree" {
 
 test "a counter's whole range fits in a rate" {
   expect recovered_from([(0, 0), (150, u64.max_value())]) == [(0, 983_826_350_597_842_752)]
+}
+
+// A poll near the start of one of four slots. A counter has few values, so that it often goes down.
+data NearPoll { slot: PollSlot, lateness: Lateness, thousands: Thousands }
+type PollSlot = Int where 0 <= it <= 3
+type Lateness = Int where -150 <= it < 150
+type Thousands = Int where 0 <= it <= 3
+type NearPolls = List<NearPoll> where it.size <= 5
+
+test "every two polls in neighboring slots give their sample, in any order" (polls: NearPolls) {
+  readings = polls.map(poll => (poll.slot * 300 + poll.lateness, u64(poll.thousands * 1000)))
+  if polls.any(one => polls.any(other => one.slot == other.slot and one != other)) {
+    expect recovered_from(readings) fails Contradiction { .. }
+    return
+  }
+
+  var expected = List<(Int, Int)>()
+  for slot in 0..3 {
+    earlier = polls.first_where(poll => poll.slot == slot) else continue
+    later = polls.first_where(poll => poll.slot == slot + 1) else continue
+    seconds = 300 + later.lateness - earlier.lateness
+    bits = (later.thousands - earlier.thousands) * 8000
+    if bits >= 0 and 150 <= seconds < 450 { expected.push((slot, bits / seconds)) }
+  }
+
+  expect recovered_from(readings) == expected
 }

@@ -12,6 +12,8 @@ pub data Period { from: Slot, to: Slot } where from < to
 
 // The slot that starts nearest to this time, since pollers run a few seconds early or late.
 pub fn nearest(moment: Moment) -> Slot {
+  claim result * 300 - 150 <= moment.seconds() < result * 300 + 150
+
   (moment.seconds() + slot_seconds / 2).floor_div(slot_seconds)
 }
 
@@ -19,8 +21,20 @@ pub fn start_of(slot: Slot) -> Moment { Moment.from_seconds(slot * slot_seconds)
 
 pub fn timestamp_of(slot: Slot) -> time.Timestamp { time.Timestamp.of(start_of(slot)) }
 
+spec fn nanos_of(timestamp: time.Timestamp) -> Int {
+  (seconds, nanos) = timestamp.to_parts()
+  seconds * 1_000_000_000 + nanos
+}
+
 // Every slot that has some of the time from `from` up to `to`, or none unless `to` is later.
 pub fn Period.covering(from: time.Timestamp, to: time.Timestamp) -> Period? {
+  claim if result is some(period) {
+    period.from * 300_000_000_000 <= nanos_of(from) < (period.from + 1) * 300_000_000_000
+      and (period.to - 1) * 300_000_000_000 < nanos_of(to) <= period.to * 300_000_000_000
+  }
+
+  claim (result is none) == (to <= from)
+
   if to <= from { return none }
   (from_seconds, _) = from.to_parts()
   (to_seconds, to_nanos) = to.to_parts()
