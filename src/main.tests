@@ -87,6 +87,22 @@ test "a month in which more is owed lowers the total" with scenarios {
   })
 }
 
+test "a total is only too large if the whole sum is" with scenarios {
+  with_tool(() => {
+    // February's credit is 40.00 under the largest amount, March's is 100.00 and April's
+    // is -100.00.
+    months = `"2026-02", "invoiced": 92233720368547758.07}, {"month": "2026-03", "invoiced": 100}`
+    rows = "a,2026-03-01T00:00:00Z,0\na,2026-04-01T00:00:00Z,50000000"
+    write_file("samples", "{samples_csv}\n{rows}")
+    write_file("case", case_json.replace(`"2026-02"}`, months))
+    expect run_command("case samples").stdout.ends_with("Total credit: too large to add up\n")
+
+    april = `{"month": "2026-04", "invoiced": 0}`
+    write_file("case", case_json.replace(`"2026-02"}`, "{months}, {april}"))
+    expect run_command("case samples").stdout.ends_with("Total credit: 92233720368547718.07\n")
+  })
+}
+
 test "a shift that overwrites samples is pointed out" with scenarios {
   with_tool(() => {
     write_file("case", case_json.replace(`"excuse"`, `{"shift_minutes": -5}`))

@@ -99,13 +99,21 @@ fn finding_table(findings: [Finding]) -> Text {
 }
 
 fn total_line(results: [MonthResult]) -> Text {
-  var total: Money = 0
-  for result in results {
-    credit = result.rebill.credit else return "Total credit: unknown\n"
-    total = total.checked_add(credit) else return "Total credit: too large to add up\n"
+  cents = total_cents(results) else return "Total credit: unknown\n"
+  total = Int.of(cents) else return "Total credit: too large to add up\n"
+  "Total credit: {Money.units(total)}\n"
+}
+
+// The sum is wide, so that the order of the months can't decide whether it fits.
+fn total_cents(results: [MonthResult]) -> i128? {
+  claim (result is none) == results.any(month => month.rebill.credit is none)
+  claim if result is some(total) {
+    total == results.sum(month => month.rebill.credit?.units else 0)
   }
 
-  "Total credit: {total}\n"
+  var total: i128 = 0
+  for month in results { total += (try month.rebill.credit).units }
+  total
 }
 
 fn amount(money: Money?) -> Text {

@@ -40,6 +40,18 @@ fn true_rate(link: Link, disputes: [Dispute], slot: Int) -> Int? {
   if was_moved { none } else { rate_of(link.recorded, slot) }
 }
 
+// True if a shifted sample lands on a recorded one that stays where it is.
+fn is_overwritten(link: Link, disputes: [Dispute], slot: Int) -> Bool {
+  was_moved = disputes.any(dispute => dispute.remedy is :shift(_) and covers(dispute, link, slot))
+  rate_of(link.recorded, slot) is not none
+    and not was_moved
+    and disputes.any(
+      dispute => dispute.remedy is :shift(offset)
+        and covers(dispute, link, slot - offset)
+        and rate_of(link.recorded, slot - offset) is not none
+    )
+}
+
 // The pool's total for each slot that isn't excused, with none for a gap.
 fn model_totals(links: [Link], disputes: [Dispute]) -> List<Int?> {
   excuses = disputes.filter(dispute => dispute.remedy is :excuse)
@@ -156,6 +168,16 @@ test "bills and credits match the model" (seed: u32) {
   } else {
     expect result.credit is none
   }
+}
+
+test "the count of overwritten samples matches the model" (seed: u32) {
+  case = draw_case(seed)
+  var count = 0
+  for slot in month.from..month.to {
+    count += case.links.count(link => is_overwritten(link, case.disputes, slot))
+  }
+
+  expect case.reopen(month).overwritten == count
 }
 
 test "findings match the model" (seed: u32) {
