@@ -25,7 +25,8 @@ SPEC.md is a short brief. Each of these can change a price, so check the answer 
 4. An excused sample never sets my bill, even as a stand-in for a missing one.
 5. My credit is what I was billed less the corrected price, to the cent, and a lower rate never
    costs more.
-6. If I press only the disputes that I'm told mattered, I get the whole credit.
+6. If I press only the disputes that I'm told mattered, I get the whole credit. That holds for each
+   month by its verdicts, and for all of them at once with any that I'm told to press too.
 7. The order in which I list samples, links or disputes doesn't change a price.
 
 ## Other rules that a user would notice
@@ -49,3 +50,4 @@ SPEC.md is a short brief. Each of these can change a price, so check the answer 
 - Among disputes that could replace each other, those listed first are tried last for dropping, so the
   order can change which are `joint`. They aren't always the fewest that would do, and a `no_effect`
   dispute may still help if one that mattered is rejected.
+- The disputes to press too are taken in the order listed, so they aren't always the fewest either.

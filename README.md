@@ -65,12 +65,17 @@ only that one is rejected. The `decisive` and `joint` disputes together give the
 | `redundant` | It would change the price alone, but isn't needed beside those that mattered |
 | `no_effect` | It changes nothing alone, and isn't needed beside those that mattered |
 
+A verdict is for one month. A dispute that mattered in one month can also change another's price,
+and it then takes more disputes to offset it there. The report lists any such under "Press these too".
+
 ## The library
 
 The library is the folder src/rebill/, which reads and prints nothing. Build a
 `Case(contract, links, disputes)`, and call `case.reopen(period)` for each billing period, which
 `Period.of_month` gives for a calendar month. Besides what the report shows, the result has each
-link's sample in the slot that set the bill. [example/demo.stet](example/demo.stet) is a whole program
+link's sample in the slot that set the bill. For several periods, give the disputes that mattered to
+`case.also_to_press`, which returns any others that the whole credit needs.
+[example/demo.stet](example/demo.stet) is a whole program
 to start from.
 
 The time that it takes grows with the links, times the disputes in each month. A year of 20 links with

@@ -32,12 +32,29 @@ fn reopen_months(options: Options) -> Report {
     fail BadInput { message: "in the case: {e}" }
   }
 
-  months = file.months.map(month => MonthResult {
+  report_on(case, file.months)
+}
+
+fn report_on(case: Case, months: [case_file.Month]) -> Report {
+  // Pressing the disputes that mattered in any month, and those listed beside them, gets every
+  // month's corrected price.
+  claim every month in months {
+    case.is_won_by(report.mattered_ids(result.months) + result.also_to_press, month.period)
+  }
+
+  results = months.map(month => MonthResult {
     month: month.name,
     rebill: case.reopen(month.period, month.invoiced),
   })
 
-  Report { months, dispute_ids: case.disputes.map(dispute => dispute.id) }
+  Report {
+    months: results,
+    dispute_ids: case.disputes.map(dispute => dispute.id),
+    also_to_press: case.also_to_press(
+      report.mattered_ids(results),
+      months.map(month => month.period),
+    ),
+  }
 }
 
 fn read_file(file: cli.File) -> Text {

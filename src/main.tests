@@ -118,6 +118,32 @@ test "a dispute that touches no month is pointed out" with scenarios {
   })
 }
 
+test "a dispute that raises another month's price is offset" with scenarios {
+  // The outage lowers February's price. Alone it would raise March's, as it excuses a quiet slot.
+  disputes = [
+    ("spike", "2026-03-01T00:15", "2026-03-01T00:20"),
+    ("same spike", "2026-03-01T00:15", "2026-03-01T00:20"),
+    ("outage", "2026-02-01T00:10", "2026-03-01T00:05"),
+  ].map(((id, from, to)) => """
+    \{"id": "{id}", "links": ["a"], "from": "{from}:00Z", "to": "{to}:00Z", "remedy": "excuse"}
+    """)
+  (terms, _) =
+    case_json.replace(`"2026-02"}`, `"2026-02"}, {"month": "2026-03"}`).cut_text(`"disputes"`)
+  march = samples_csv.replace("2026-02", "2026-03").trim_prefix("link,time,bps")
+  with_tool(() => {
+    write_file("case", "{terms}\"disputes\": [{disputes.join(", ")}]}")
+    write_file("samples", samples_csv + march)
+    expect run_command("case samples").stdout
+      .ends_with("affects another:\nspike\n\nTotal credit: 20.00\n")
+
+    write_file("case", "{terms}\"disputes\": [{disputes[2]}]}")
+    expect run_command("case samples").stdout.ends_with("Total credit: 0.00\n")
+
+    write_file("case", "{terms}\"disputes\": [{disputes[0]}, {disputes[2]}]}")
+    expect run_command("case samples").stdout.ends_with("Total credit: 20.00\n")
+  })
+}
+
 test "bad input is refused, and no report is printed" with scenarios {
   with_tool(() => {
     expect run_command("case absent") == refused(`"absent": no such file or folder`)

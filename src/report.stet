@@ -2,30 +2,53 @@
 import time { YearMonth }
 import unicode
 import ./rebill/billing { Bill }
-import ./rebill/findings { Finding }
+import ./rebill/findings { Finding, mattered_in }
 import ./rebill/rebill { Rebill }
 import ./rebill/slots { timestamp_of }
 import ./rebill/tariff { Mbps, Money }
 
 pub data MonthResult { month: YearMonth, rebill: Rebill }
 
-pub data Report { months: List<MonthResult>, dispute_ids: List<Text> }
+pub data Report {
+  months: List<MonthResult>,
+  dispute_ids: List<Text>,
+  also_to_press: List<Text>,  // The whole credit needs these, though they mattered in no month.
+}
+
+// The ids of the disputes that mattered in any of the months.
+pub fn mattered_ids(months: [MonthResult]) -> List<Text> {
+  claim every id: Text {
+    result.has(id) == months.any(month => mattered_in(month.rebill.findings, id))
+  }
+
+  months.flat_map(
+    month => month.rebill.findings
+      .filter(finding => finding.verdict.mattered)
+      .map(finding => finding.dispute_id)
+  )
+}
 
 pub fn Report.as_text(self) -> Text {
-  @months.map(month_section).join("") + @unheard_section() + total_line(@months)
+  @months.map(month_section).join("")
+    + id_list(
+      "Press these too, as a dispute that mattered in one month affects another:",
+      @also_to_press,
+    )
+    + @unheard_section()
+    + total_line(@months)
 }
 
 // Without this, a dispute with a mistyped date would just be absent from the report.
 fn Report.unheard_section(self) -> Text {
   heard =
     Set.of(@months.flat_map(month => month.rebill.findings.map(finding => finding.dispute_id)))
-  var rows = List<List<Text>>()
-  for id in @dispute_ids {
-    if not heard.has(id) { rows.push([id]) }
-  }
+  id_list("Disputes that touch none of these months:", @dispute_ids.filter(id => not heard.has(id)))
+}
 
-  if rows.is_empty() { return "" }
-  "Disputes that touch none of these months:\n{unicode.format_table(rows, [])}\n"
+fn id_list(title: Str, ids: [Text]) -> Text {
+  if ids.is_empty() { return "" }
+  rows: List<List<Text>> = ids.map(id => [id])
+  "{title}\n{unicode.format_table(rows, [])}\n"
 }
 
 fn month_section(result: MonthResult) -> Text {

@@ -210,6 +210,24 @@ test "findings match the model" (seed: u32) {
   }
 }
 
+test "any disputes can be added to until they win every period's price" (seed: u32, chosen: u8) {
+  case = draw_case(seed)
+  periods = [Period { from: 0, to: 4 }, month, Period { from: 16, to: slot_count }]
+  var ids = List<Text>()
+  for at, dispute in case.disputes {
+    if ((chosen >> at) & 1) == 1 { ids.push(dispute.id) }
+  }
+
+  added = case.also_to_press(ids, periods)
+  expect not added.any(id => ids.has(id))
+  pressed = case.disputes.filter(dispute => ids.has(dispute.id) or added.has(dispute.id))
+  expect model_cents(case, pressed) == model_cents(case, case.disputes)
+  for period in periods {
+    expect Case(case.contract, case.links, pressed).reopen(period).credit
+      == case.reopen(period).credit
+  }
+}
+
 test "the order of links and disputes doesn't change the bill" (seed: u32, order: u32) {
   case = draw_case(seed)
   var rng = random.new(order), links = copy case.links, disputes = copy case.disputes

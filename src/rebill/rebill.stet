@@ -116,9 +116,14 @@ pub data Rebill {
   overwritten: Size,  // How many recorded samples had a shifted one land on them.
 }
 
+// The period with all of the case's disputes, whether or not they touch it.
+pub spec fn Case.hearing_of(self, period: Period) -> Hearing {
+  Hearing { contract: @contract, links: @links, disputes: @disputes, period }
+}
+
 // Bills the period again. The credit is against `invoiced`, or without it, the original bill.
 pub fn Case.reopen(self, period: Period, invoiced: Price? = none) -> Rebill {
-  spec whole = Hearing { contract: @contract, links: @links, disputes: @disputes, period }
+  spec whole = @hearing_of(period)
 
   // Each bill follows the contract, for the samples as recorded and with every dispute upheld.
   claim result.original.follows(@contract, true_totals(@links, [], period), period)
@@ -169,6 +174,40 @@ pub fn Case.reopen(self, period: Period, invoiced: Price? = none) -> Rebill {
 }
 
 fn credit_for(paid: Price?, owed: Price?) -> Money? { (try paid) - (try owed) }
+
+// The ids of the disputes to press beside `pressed`, so that every period gets its corrected price.
+// A verdict is for one period, and a dispute that mattered in one can change the price of another,
+// where it then takes more disputes to offset it.
+pub fn Case.also_to_press(self, pressed: [Text], periods: [Period]) -> List<Text> {
+  claim every period in periods { @is_won_by(pressed + result, period) }
+  claim if periods.all(period => @is_won_by(pressed, period)) { result.size == 0 }
+
+  var ids = copy pressed
+  while periods.first_where(period => not @wins(ids, period)) is some(period) {
+    invariant pressed.is_prefix_of(ids)
+    invariant if periods.all(other => @is_won_by(pressed, other)) { ids == pressed }
+
+    next = @disputes.first_where(dispute => dispute.touches(period) and not ids.has(dispute.id))
+      else panic("the disputes that touch a period win its corrected price")
+    ids.push(next.id)
+  }
+
+  copy ids[pressed.size..]
+}
+
+// True if pressing just these disputes gets the price that all of them do.
+pub spec fn Case.is_won_by(self, ids: [Text], period: Period) -> Bool {
+  whole = @hearing_of(period)
+  whole.cents_if(id => ids.has(id)) == whole.cents_with(@disputes)
+}
+
+fn Case.wins(self, ids: [Text], period: Period) -> Bool {
+  claim result == @is_won_by(ids, period)
+
+  upheld = @disputes.filter(dispute => ids.has(dispute.id))
+  billing.bill(@contract, @links, upheld, period).price()
+    == billing.bill(@contract, @links, @disputes, period).price()
+}
 
 pub proof fn order_doesnt_change_a_price(a: Case, b: Case, period: Period) {
   require a.contract == b.contract
