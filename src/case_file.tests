@@ -36,6 +36,22 @@ test "a month starts at midnight in UTC if no zone is given" {
   expect "{slots.timestamp_of(period.to)}" == "2026-08-01T00:00:00Z"
 }
 
+test "a zone may be part of an hour from UTC" {
+  file = parse(valid.replace("Europe/Amsterdam", "Asia/Kolkata"))
+  expect file.months[0].period == Period { from: -66, to: 31 * 288 - 66 }
+}
+
+test "every link is kept, in its order" {
+  file = parse(valid.replace(`["a"]`, `["c", "a", "b"]`))
+  expect file.link_names == ["c", "a", "b"]
+  expect file.disputes[0].links == ["c", "a", "b"]
+}
+
+test "a dispute covers a slot that it only just touches" {
+  file = parse(valid.replace("00:00:00Z", "00:04:59Z").replace("00:11:00Z", "00:10:01Z"))
+  expect file.disputes[0].period == Period { from: 0, to: 3 }
+}
+
 test "each remedy is read" {
   expect remedy_of(`"excuse"`) == :excuse
   expect remedy_of(`{"shift_minutes": -60}`) == :shift(-12)
@@ -62,14 +78,24 @@ test "a term that's absent, misspelled or out of range is refused" {
     == `"months[0].invoiced": must have at most 2 digits after the point`
 }
 
+test "an amount can't be negative" {
+  expect refusal("12.34", "-0.01") == `"months[0].invoiced": can't be negative`
+  expect refusal("0.5", "-0.5") == `"contract.tariff.price_per_mbps": can't be negative`
+
+  term = each("base_fee", "commit_mbps")
+  expect refusal("0.5", "0.5, \"{term}\": -1") == "\"contract.tariff.{term}\": can't be negative"
+}
+
 test "months have to be distinct, and in a known zone" {
   expect refusal("Europe/Amsterdam", "Mars") == `unknown time zone "Mars"`
   expect refusal("12.34}", `1}, {"month": "1970-01"}`) == "month 1970-01 is listed twice"
+  expect refusal("12.34}", `1}, {"month": "1970-02"}, {"month": "1970-01"}`)
+    == "month 1970-01 is listed twice"
 }
 
 test "a dispute that can't be applied is refused" {
   expect refusal("00:11", "00:00") == `dispute "d" has to end after it starts`
-  expect refusal(`"excuse"`, `{"shift_minutes": 7}`)
+  expect refusal(`"excuse"`, each(`{"shift_minutes": 7}`, `{"shift_minutes": -7}`))
     == `dispute "d" has to shift by a multiple of five minutes`
   expect refusal(`"excuse"`, `{"shift_minutes": 50000000000}`)
     == `dispute "d" shifts its samples off the calendar`

@@ -65,6 +65,31 @@ test "a month with no price has no credit, and nor has the total" with scenarios
   })
 }
 
+test "a month that only has a corrected price has no credit, wherever it's listed" with scenarios {
+  recovery = `{"recover_samples": [{"time": "2026-01-01T00:10:00Z", "bps": 5000000}]}`
+  case = case_json
+    .replace(`"2026-02"}`, `"2026-01"}, {"month": "2026-02"}`)
+    .replace("2026-02-01", "2026-01-01")
+    .replace(`"excuse"`, recovery)
+  with_tool(() => {
+    write_file("case", case)
+    result = run_command("case samples")
+    expect result.exit_code == 1
+    expect result.stdout.starts_with("2026-01: credit unknown\n")
+    expect result.stdout.contains("No original price: there are no samples to rank.\n")
+    expect not result.stdout.contains("No corrected price")
+    expect result.stdout.ends_with("Total credit: unknown\n")
+  })
+}
+
+test "an invoice that the samples reproduce gets no remark" with scenarios {
+  with_tool(() => {
+    without_invoice = run_command("case samples")
+    write_file("case", case_json.replace(`"2026-02"`, `"2026-02", "invoiced": 60`))
+    expect run_command("case samples") == without_invoice
+  })
+}
+
 test "an invoice that the samples don't reproduce is pointed out" with scenarios {
   with_tool(() => {
     write_file("case", case_json.replace(`"2026-02"`, `"2026-02", "invoiced": 35`))
@@ -150,6 +175,13 @@ test "bad input is refused, and no report is printed" with scenarios {
 
     write_file("twice", case_json.replace(`["a"]`, `["a", "a"]`))
     expect run_command("twice samples") == refused(`in the case: link "a" is listed twice`)
+
+    write_file("odd", case_json.replace("75", "101"))
+    expect run_command("odd samples")
+      == refused(`in the case: "contract.percentile": must be above 0 and at most 100`)
+
+    write_file("other", samples_csv.replace("a,", "b,"))
+    expect run_command("case other") == refused(`in the samples: link "a" has no rows`)
 
     write_file("clash", samples_csv.replace("00:15", "00:10"))
     expect run_command("case clash")

@@ -41,3 +41,24 @@ test "a row goes to the slot that starts nearest to its time" {
   clock = each("00:02:30", "00:04:58", "00:05:02", "00:07:29.999")
   expect link_a("a,1970-01-01T{clock}Z,7") == [Sample { slot: 1, rate: 7 }]
 }
+
+test "links come back in the order asked for, each with only its own rows" {
+  text = """
+    link,time,bps
+    a,1970-01-01T00:00:00Z,1
+    A,1970-01-01T00:00:00Z,2
+    b,1970-01-01T00:00:00Z,3
+    """
+  links = parse(text, ["b", "A", "a"])
+  expect links.map(link => link.name) == ["b", "A", "a"]
+  expect links.map(link => link.recorded.samples.map(sample => sample.rate)) == [[3], [2], [1]]
+}
+
+test "a link whose rates are all empty is all gaps" {
+  expect link_a("a,1970-01-01T00:00:00Z,").is_empty()
+}
+
+test "a bad row is refused after good ones, even if it's another link's" {
+  rows = "a,1970-01-01T00:00:00Z,1\n{each("a", "b")},1970-01-01T00:05:00Z,-1"
+  expect link_a(rows) fails csv.RecordError { column: "bps", line: 3, .. }
+}

@@ -11,3 +11,11 @@ diff "$example/report.txt" report.txt
 rate=$(awk -F, '$2 ~ /^2026-03/ { sum[$2] += $3 } END { for (t in sum) printf "%.6f\n", sum[t] / 1e6 }' \
   samples.csv | LC_ALL=C sort -rn | sed -n 447p)
 grep -q "^original .* $rate " report.txt
+
+# A report that can't be written isn't a success.
+if [ -w /dev/full ]; then
+  status=0
+  "$PROGRAM" "$example/case.json" samples.csv > /dev/full 2> error.txt || status=$?
+  test "$status" = 3
+  grep -q 'the output is incomplete' error.txt
+fi

@@ -67,3 +67,7 @@ test "a dispute that raises the price, or gives the period one, is decisive" {
   expect verdicts_for(contract_at(100), [1, 2], [correction(0, 7)]) == [:decisive]
   expect verdicts_for(contract_at(100, :refuse), [none, 2], [correction(0, 1)]) == [:decisive]
 }
+
+test "the decisive and joint disputes are those that mattered" {
+  expect Verdict.all.filter(verdict => verdict.mattered) == [:decisive, :joint]
+}
