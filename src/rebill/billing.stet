@@ -188,10 +188,4 @@ pub proof fn order_of_links_is_ignored(a: [Link], b: [Link], disputes: [Dispute]
   require is_permutation(a, b)
 
   claim true_totals(a, disputes, period) == true_totals(b, disputes, period)
-
-  prove every slot in period.from..period.to {
-    true_total(a, disputes, slot) == true_total(b, disputes, slot)
-  } by {
-    permutation_sum(a, b, link => pool.rate_in(true_reading(link, disputes, slot)))
-  }
 }

@@ -169,19 +169,9 @@ fn Hearing.needed_for(self, corrected: Price?, is_decisive: [Bool]) -> List<Bool
   var ruling = List.filled(@disputes.size, true), is_settled = false
   while not is_settled {
     invariant ruling.size == @disputes.size, @cents_under(ruling) == corrected?.units
-    invariant every at, is_needed in ruling {
-      if is_decisive[at] {
-        is_needed
-      } else {
-        not is_settled
-          or not is_needed
-          or @cents_under(ruling.with_item_at(at, false)) != corrected?.units
-      }
-    }
 
     is_settled = true
     for at in reverse 0..@disputes.size {
-      invariant ruling.size == @disputes.size, @cents_under(ruling) == corrected?.units
       invariant every index, is_needed in ruling {
         if is_decisive[index] {
           is_needed

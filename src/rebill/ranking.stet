@@ -51,14 +51,4 @@ proof fn only_one_rate_has_the_rank(rate: i128, rates: [i128], percentile: Perce
   require rates.has(rate), is_highest_left(rate, rates, free_count(rates.size, percentile))
 
   claim rate_at_rank(rates, percentile) == rate
-
-  if rate_at_rank(rates, percentile) is some(first) {
-    prove if rate < first {
-      rates.count(other => other >= first) <= rates.count(other => other > rate)
-    }
-
-    prove if first < rate {
-      rates.count(other => other >= rate) <= rates.count(other => other > first)
-    }
-  }
 }

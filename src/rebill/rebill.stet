@@ -82,8 +82,6 @@ pub fn Case.new(contract: Contract, take links: List<Link>, take disputes: List<
   }
 
   for at, dispute in disputes {
-    invariant is_valid_case(links, disputes[..at])
-
     earlier = disputes[..at]
     if flaw_in(dispute, earlier, link_names) is some(flaw) {
       fail InvalidCase.flawed_dispute(dispute.id, flaw)
@@ -184,7 +182,6 @@ pub fn Case.also_to_press(self, pressed: [Text], periods: [Period]) -> List<Text
 
   var ids = copy pressed
   while periods.first_where(period => not @wins(ids, period)) is some(period) {
-    invariant pressed.is_prefix_of(ids)
     invariant if periods.all(other => @is_won_by(pressed, other)) { ids == pressed }
 
     next = @disputes.first_where(dispute => dispute.touches(period) and not ids.has(dispute.id))

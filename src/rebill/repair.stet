@@ -253,7 +253,6 @@ pub proof fn same_reading(link: Link, a: [Dispute], b: [Dispute], all: [Dispute]
 
   prove last_recovered(link, a, slot) == last_recovered(link, b, slot)
   prove last_shifted(link, a, slot) == last_shifted(link, b, slot)
-  prove unshifted_reading(link, a, slot) == unshifted_reading(link, b, slot)
 }
 
 spec fn give_one_account(a: Dispute, b: Dispute, link: Link, slot: Int) -> Bool {

@@ -36,7 +36,17 @@ pub fn Series.of(samples: [Sample]) -> Series {
     }
   }
 
+  // This keeps the proof of when it fails quick.
+  proof one_rate_for_each_slot(kept)
   Series { samples: kept }
+}
+
+proof fn one_rate_for_each_slot(samples: [Sample]) {
+  require samples.strictly_sorted((a, b) => a.slot < b.slot)
+
+  claim every one in samples {
+    every other in samples { one.slot != other.slot or one.rate == other.rate }
+  }
 }
 
 pub proof fn order_and_repeats_are_ignored(a: [Sample], b: [Sample]) {
