@@ -14,12 +14,16 @@ SPEC.md is a short brief. Each of these can change a price, so check the answer 
   says how many samples were overwritten.
 - **Inbound, outbound or both?** A sample is one rate, in whichever direction is billed. A contract
   that bills the higher of two directions' percentiles needs a run for each.
+- **Is a dispute upheld month by month, or once for all the months that it touches?** Each month has
+  its own verdicts. In case it's once for all, the report also names any further disputes that the
+  whole credit would then need.
 - **Which gap rules and tariffs are there?** The spec names none. README.md lists those chosen.
 
 ## Rules that must always hold
 
 1. I'm billed for traffic that was really measured: one sample, or the sum of every pooled link's
-   sample for the same five minutes. It's never an average or an interpolation.
+   sample for the same five minutes. It's never an average or an interpolation, or a sample that a
+   recovery replaced or a shift moved out of that slot.
 2. Exactly the busiest share that my contract allows is discarded, and the highest one left is billed.
 3. A missing sample follows my contract's gap rule, and never turns into a zero.
 4. An excused sample never sets my bill, even as a stand-in for a missing one.

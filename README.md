@@ -75,32 +75,59 @@ The library is the folder src/rebill/, which reads and prints nothing. Build a
 `Period.of_month` gives for a calendar month. Besides what the report shows, the result has each
 link's sample in the slot that set the bill. For several periods, give the disputes that mattered to
 `case.also_to_press`, which returns any others that the whole credit needs.
-[example/demo.stet](example/demo.stet) is a whole program
-to start from.
+[example/demo.stet](example/demo.stet) is a whole program to start from.
 
 The time that it takes grows with the links, times the disputes in each month. A year of 20 links with
-672 disputes takes the command under two seconds, and 160 MB.
+672 disputes takes the command about two seconds, and 160 MB.
 
 ## What's proved, and what's tested
 
-Proved, for any month that gets a price:
+**Proved of what `Case.reopen` returns.** The first six hold for both bills: the original, with no
+dispute upheld, and the corrected one, with all of the case's.
 
-- The billed rate is the sum of one actual sample from each link, all in one slot of that month. An
-  actual sample is one that was recorded in that slot, shifted to it or recovered for it.
-- No link is excused in that slot.
-- Every measured total is ranked, and nothing else is but copies of them that stand in for gaps. So a
-  gap never becomes a made-up zero. Each gap has one stand-in, except that `skip` has none, and
-  `refuse` allows no gap.
-- Exactly the percentile's share of the ranked rates is discarded, and the highest left is billed.
+- The billed rate is the sum of one actual sample from each link, all in one slot of that month, and
+  no link is excused in that slot. A sample that was replaced by a recovery, moved away by a shift or
+  overwritten by one isn't an actual sample of its old slot, so it can't set the bill there.
+- Each slot has just the sample that the disputes give it. An excuse wins over a recovery, that over a
+  shifted sample, and that over a recorded one. The counts of measured, missing and excused slots are
+  exact.
+- Every measured total is ranked, and each gap is treated as the contract's gap rule says. A stand-in
+  is a copy of a measured total, so a gap never becomes a made-up zero.
+- Exactly the contract's share of the ranked rates is discarded, and the highest left is billed. The
+  earliest slot with that rate is named.
 - The price is the tariff's, to the cent, and a lower rate never costs more.
+- A month has no price only if `refuse` meets a gap, there's nothing to rank, or an amount needs more
+  than 64 bits, and the bill says which.
 - The credit is the invoice, or else the original price, less the corrected price.
-- The disputes that mattered give the same price as all those that touch the month.
+- Each dispute that touches the month has one finding, whose two prices and verdict are as described
+  above. The disputes that mattered in a month give it the same price as all of the case's do, and no
+  `joint` one could be dropped from them.
+- The order of the links and the disputes changes neither price.
 
-Only tested, against a plain model on generated cases: which sample each slot gets after shifts and
-recoveries, which stand-in a gap gets, when a month has no price, which disputes touch a month, the
-verdicts (including that no `joint` dispute could be dropped), and that the order of links and disputes
-doesn't change a bill.
+**Proved of the parts around it:**
 
-Only tested, by examples: reading the files, the calendar, rates from counters, refusing disputes that
-conflict, counting overwritten samples, and the report. Indexes and arithmetic that aren't proved safe
-are checked at run time.
+- `Case.new` accepts a case unless it has no link, repeats a link or an id, or has a dispute that
+  can't be used or that conflicts with another.
+- A link's samples are refused only if two give one slot different rates. Otherwise all are kept, and
+  their order and any repeats make no difference.
+- `slots.nearest` gives the nearest slot, and `Period.covering` just the slots that a period touches.
+- A sample from counters is the mean rate between two readings in neighboring slots, rounded down, and
+  never one across a counter that went down.
+- The total credit is the sum of every month's, and is unknown if any of those is.
+
+The proofs are about calls that return, and assume nothing else. They begin at the library's values and
+end before the report's text. `stet prove --list-claims` prints them.
+
+**Checked on every call:** that the disputes which mattered, with those under "Press these too", get
+every month's corrected price. Disputes are added until that check passes. It's proved that no report
+is made before it does, and that none is added if it passes at once. That it always ends up passing is
+only tested. Indexes and arithmetic that aren't proved safe are also checked at run time.
+
+**Only tested, against a plain model on generated cases:** the count of overwritten samples, and which
+counter readings give a sample or are refused. A model also checks the bills, credits and findings, in
+case a claim misstates its rule.
+
+**Only tested, by examples:** reading the files (including that each row and recovered sample is put in
+its nearest slot, and the defaults), where a month starts and ends, which of several equivalent
+disputes is kept, that the command gives each month its own period and invoice, the report's text, and
+the exit codes.
