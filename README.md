@@ -115,8 +115,8 @@ dispute upheld, and the corrected one, with all of the case's.
   never one across a counter that went down.
 - The total credit is the sum of every month's, and is unknown if any of those is.
 
-The proofs are about calls that return, and assume nothing else. They begin at the library's values and
-end before the report's text. `stet prove --list-claims` prints them.
+The proofs are about calls that return, and rely on std's claims. They begin at the library's values
+and end before the report's text. `stet prove --list-claims` prints them.
 
 **Checked on every call:** that the disputes which mattered, with those under "Press these too", get
 every month's corrected price. Disputes are added until that check passes. It's proved that no report
