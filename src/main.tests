@@ -135,6 +135,24 @@ test "a shift that overwrites samples is pointed out" with scenarios {
   })
 }
 
+test "a shift or a recovery doesn't take a sample from outside its period" with scenarios {
+  // The poller runs two seconds early. The dispute is for just the last sample, by its own stamp.
+  samples = samples_csv.replace("00:10:00", "00:09:58").replace("00:15:00", "00:14:58")
+  case = case_json
+    .replace("00:10:00", "00:14:58")
+    .replace(`"excuse"`, each(`{"shift_minutes": -60}`, `{"recover_samples": []}`))
+  problem = `dispute "tests" barely reaches the slot at 2026-02-01T00:10:00Z`
+  with_tool(() => {
+    write_file("case", case)
+    write_file("samples", samples)
+    expect run_command("case samples")
+      == refused("in the case: {problem}, so round its times to five minutes")
+
+    write_file("case", case.replace("00:14:58", "00:15:00"))
+    expect run_command("case samples").stdout.ends_with("Total credit: 0.00\n")
+  })
+}
+
 test "a dispute that touches no month is pointed out" with scenarios {
   with_tool(() => {
     write_file("case", case_json.replace("2026-02-01", "2025-02-01"))
