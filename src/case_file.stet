@@ -83,6 +83,19 @@ fn months_in(zone_name: Str, entries: [MonthEntry]) -> List<Month> {
 }
 
 fn dispute_from(entry: DisputeEntry) -> Dispute {
+  // A sample is for the five minutes from its stamp. Wherever that falls in a slot, a dispute
+  // covers a sample that's wholly inside its times, and never moves or replaces one that's wholly
+  // outside.
+  claim if succeeds {
+    every stamp: Moment {
+      if result.period.has(slots.nearest(stamp)) {
+        result.remedy is :excuse or (entry.from.moment() - stamp < 5m and stamp < entry.to.moment())
+      } else {
+        stamp < entry.from.moment() or entry.to.moment() - stamp < 5m
+      }
+    }
+  }
+
   period =
     Period.covering(entry.from, entry.to) else fail entry.invalid("has to end after it starts")
   remedy = remedy_from(entry) catch Contradiction(e) {
