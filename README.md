@@ -49,7 +49,7 @@ minutes, in RFC 3339. The rate is whole bits per second. An absent row or an emp
 | Remedy | Meaning |
 |-|-|
 | `"excuse"` | The period isn't ranked |
-| `{"shift_minutes": 60}` | The samples stamped in the period were really taken this much later, or earlier if it's negative |
+| `{"shift_minutes": 60}` | The samples recorded in the period's slots were really taken this much later, or earlier if it's negative |
 | `{"recover_samples": [{"time": …, "bps": …}]}` | These replace all of the period's samples, and any slot without one is a gap. So an empty list strikes the period out |
 | `{"recover_counters": [{"time": …, "octets": …}]}` | The same, from raw counter readings. A slot in which the counter went down is a gap |
 
@@ -111,6 +111,8 @@ dispute upheld, and the corrected one, with all of the case's.
 - A link's samples are refused only if two give one slot different rates. Otherwise all are kept, and
   their order and any repeats make no difference.
 - `slots.nearest` gives the nearest slot, and `Period.covering` just the slots that a period touches.
+- A dispute that's read from a case covers every sample whose five minutes are wholly inside its
+  times. A shift or a recovery covers none that's wholly outside them, but an excuse can.
 - A sample from counters is the mean rate between two readings in neighboring slots, rounded down, and
   never one across a counter that went down.
 - The total credit is the sum of every month's, and is unknown if any of those is.

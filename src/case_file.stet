@@ -96,12 +96,11 @@ fn dispute_from(entry: DisputeEntry) -> Dispute {
     }
   }
 
-  period =
-    Period.covering(entry.from, entry.to) else fail entry.invalid("has to end after it starts")
   remedy = remedy_from(entry) catch Contradiction(e) {
     fail entry.invalid("has two readings for {slots.timestamp_of(e.slot)}")
   }
 
+  period = remedy.period_between(entry.from, entry.to) catch e { fail entry.invalid("{e}") }
   Dispute { id: entry.id, links: entry.links, period, remedy }
 }
 

@@ -13,7 +13,9 @@ const valid = """
   }
   """
 
-fn remedy_of(text: Str) -> Remedy { parse(valid.replace(`"excuse"`, text)).disputes[0].remedy }
+fn remedy_of(text: Str) -> Remedy {
+  parse(valid.replace("00:11:00", "00:15:00").replace(`"excuse"`, text)).disputes[0].remedy
+}
 
 // Why the valid file is refused once `part` is replaced.
 fn refusal(part: Str, replacement: Str) -> Text {

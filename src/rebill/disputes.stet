@@ -1,4 +1,5 @@
 // What was learned after the bill: a period, its links, and how to put it right.
+import time { Timestamp }
 import ./samples { Series }
 import ./slots { Period, Slot }
 
@@ -12,6 +13,32 @@ pub type Remedy =
   | shift(Offset)    // The samples stamped in the period were really taken this much later.
 
 pub data Dispute { id: Text, links: List<Text>, period: Period, remedy: Remedy }
+
+pub type InvalidPeriod = empty | barely_reached(Slot)
+
+pub InvalidPeriod is Shown {
+  fn text(self) -> Text {
+    match self {
+      :empty => "has to end after it starts"
+      :barely_reached(slot) =>
+        "barely reaches the slot at {slots.timestamp_of(slot)}, so round its times to five minutes"
+    }
+  }
+}
+
+// The period of a dispute with this remedy, which is every slot that its times touch. If they start
+// in the second half of a slot or end in the first half, that slot's sample could be wholly outside
+// them. A shift or a recovery is then refused, since it could take away a good sample.
+pub fn Remedy.period_between(self, from: Timestamp, to: Timestamp) -> Period fails InvalidPeriod {
+  claim if succeeds { Period.covering(from, to) == result }
+  claim if self is :excuse { succeeds == (from < to) }
+
+  period = Period.covering(from, to) else fail :empty
+  if self is :excuse { return period }
+  if slots.nearest(from.moment()) != period.from { fail :barely_reached(period.from) }
+  if slots.nearest(to.moment()) != period.to { fail :barely_reached(period.to - 1) }
+  period
+}
 
 // The part of the dispute's period that falls in `period` once it's moved by `offset`.
 pub fn Dispute.part_landing_in(self, period: Period, offset: Offset) -> Period? {

@@ -29,3 +29,17 @@ test "shifts conflict if they move the same slot, or land on the same one" {
   expect conflict(shift, dispute_on("a", 6, 8, :shift(-2)))
   expect not conflict(shift, dispute_on("a", 3, 5, :shift(2)))
 }
+
+fn period_of(remedy: Remedy, from: Str, to: Str) -> Period {
+  remedy.period_between(Timestamp.parse("1970-01-01T{from}Z"), Timestamp.parse("1970-01-01T{to}Z"))
+}
+
+test "only an excuse may barely reach a slot" {
+  expect period_of(:excuse, "00:07:30", "00:12:29") == Period { from: 1, to: 3 }
+
+  remedy = each(Remedy.shift(1), :recover(series_from(0, [])))
+  expect period_of(remedy, "00:07:30", "00:15:00") fails InvalidPeriod.barely_reached(1)
+  expect period_of(remedy, "00:05:00", "00:12:29") fails InvalidPeriod.barely_reached(2)
+  expect period_of(remedy, each("00:05:00", "00:07:29"), each("00:12:30", "00:14:59", "00:15:00"))
+    == Period { from: 1, to: 3 }
+}
