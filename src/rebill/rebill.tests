@@ -43,6 +43,20 @@ test "overwritten samples are counted on every link" {
   expect Case(contract_at(95), links, shifts).reopen(four_slots).overwritten == 3
 }
 
+test "a dispute that changes nothing isn't one to press too" {
+  // The outage lowers the first period's price. Without the spike, it would raise the second's.
+  case = Case(
+    contract_at(75),
+    [link_with("a", [10, 20, 30, 40, 10, 20, 30, 40])],
+    [
+      dispute_on("a", 5, 6, :recover(series_from(5, [20])), "idle"),
+      dispute_on("a", 7, 8, :excuse, "spike"),
+      dispute_on("a", 2, 5, :excuse, "outage"),
+    ],
+  )
+  expect case.also_to_press(["outage"], [four_slots, Period { from: 4, to: 8 }]) == ["spike"]
+}
+
 test "a pool has each link once" {
   link = link_with("a", [1])
   expect Case(contract_at(95), [], []) fails :no_links
