@@ -180,6 +180,11 @@ pub fn Case.also_to_press(self, pressed: [Text], periods: [Period]) -> List<Text
   claim every period in periods { @is_won_by(pressed + result, period) }
   claim if periods.all(period => @is_won_by(pressed, period)) { result.size == 0 }
 
+  // Each of them is needed.
+  claim every id in result {
+    not periods.all(period => @is_won_by(pressed + result.filter(other => other != id), period))
+  }
+
   var ids = copy pressed
   while periods.first_where(period => not @wins(ids, period)) is some(period) {
     invariant if periods.all(other => @is_won_by(pressed, other)) { ids == pressed }
