@@ -55,4 +55,4 @@ SPEC.md is a short brief. Each of these can change a price, so check the answer 
 - Among disputes that could replace each other, those listed first are tried last for dropping, so the
   order can change which are `joint`. They aren't always the fewest that would do, and a `no_effect`
   dispute may still help if one that mattered is rejected.
-- The disputes to press too are taken in the order listed, so they aren't always the fewest either.
+- The disputes to press too are chosen in the same way, so they aren't always the fewest either.

@@ -115,15 +115,14 @@ dispute upheld, and the corrected one, with all of the case's.
   times. A shift or a recovery covers none that's wholly outside them, but an excuse can.
 - A sample from counters is the mean rate between two readings in neighboring slots, rounded down, and
   never one across a counter that went down.
+- The disputes that mattered, with those under "Press these too", get every month's corrected price.
+  None of the latter could be left out, and there are none if the former are enough.
 - The total credit is the sum of every month's, and is unknown if any of those is.
 
 The proofs are about calls that return, and rely on std's claims. They begin at the library's values
 and end before the report's text. `stet prove --list-claims` prints them.
 
-**Checked on every call:** that the disputes which mattered, with those under "Press these too", get
-every month's corrected price. Disputes are added until that check passes. It's proved that no report
-is made before it does, and that none is added if it passes at once. That it always ends up passing is
-only tested. Indexes and arithmetic that aren't proved safe are also checked at run time.
+**Checked on every call:** the indexes and arithmetic that aren't proved safe.
 
 **Only tested, against a plain model on generated cases:** the count of overwritten samples, and which
 counter readings give a sample or are refused. A model also checks the bills, credits and findings, in

@@ -179,22 +179,54 @@ fn credit_for(paid: Price?, owed: Price?) -> Money? { (try paid) - (try owed) }
 pub fn Case.also_to_press(self, pressed: [Text], periods: [Period]) -> List<Text> {
   claim every period in periods { @is_won_by(pressed + result, period) }
   claim if periods.all(period => @is_won_by(pressed, period)) { result.size == 0 }
+  claim every id in result { @needs(id, pressed, result, periods) }
 
-  // Each of them is needed.
-  claim every id in result {
-    not periods.all(period => @is_won_by(pressed + result.filter(other => other != id), period))
+  if periods.all(period => @wins(pressed, period)) { return [] }
+
+  // As for a verdict, this starts from all the others and drops any that it can, later ones first.
+  var others = @disputes.map(dispute => dispute.id).filter(id => not pressed.has(id))
+  prove every period in periods { @is_won_by(pressed + others, period) } by {
+    prove @disputes.filter(dispute => (pressed + others).has(dispute.id)) == @disputes
   }
 
-  var ids = copy pressed
-  while periods.first_where(period => not @wins(ids, period)) is some(period) {
-    invariant if periods.all(other => @is_won_by(pressed, other)) { ids == pressed }
+  var is_settled = false
+  while not is_settled {
+    invariant every period in periods { @is_won_by(pressed + others, period) }
+    invariant others.all(id => @disputes.any(known => known.id == id))
+    invariant if is_settled { others.all(id => @needs(id, pressed, others, periods)) }
 
-    next = @disputes.first_where(dispute => dispute.touches(period) and not ids.has(dispute.id))
-      else panic("the disputes that touch a period win its corrected price")
-    ids.push(next.id)
+    is_settled = true
+    for at, dispute in reverse @disputes {
+      invariant every period in periods { @is_won_by(pressed + others, period) }
+      invariant others.all(id => @disputes.any(known => known.id == id))
+      invariant if is_settled {
+        every done in @disputes[at..] {
+          not others.has(done.id) or @needs(done.id, pressed, others, periods)
+        }
+      }
+
+      if not others.has(dispute.id) { continue }
+      fewer = others.filter(id => id != dispute.id)
+      prove every period in periods {
+        if not dispute.touches(period) { @is_won_by(pressed + fewer, period) }
+      } by {
+        same_price(self, id => (pressed + fewer).has(id), id => (pressed + others).has(id), period)
+      }
+
+      ids = pressed + copy fewer
+      if periods.all(period => not dispute.touches(period) or @wins(ids, period)) {
+        others = fewer
+        is_settled = false
+      }
+    }
   }
 
-  copy ids[pressed.size..]
+  others
+}
+
+// True if some period loses its corrected price when this one of `others` isn't pressed.
+spec fn Case.needs(self, id: Text, pressed: [Text], others: [Text], periods: [Period]) -> Bool {
+  not periods.all(period => @is_won_by(pressed + others.filter(other => other != id), period))
 }
 
 // True if pressing just these disputes gets the price that all of them do.
@@ -206,9 +238,27 @@ pub spec fn Case.is_won_by(self, ids: [Text], period: Period) -> Bool {
 fn Case.wins(self, ids: [Text], period: Period) -> Bool {
   claim result == @is_won_by(ids, period)
 
-  upheld = @disputes.filter(dispute => ids.has(dispute.id))
+  pressed = Set.of(ids)
+  upheld = @disputes.filter(dispute => pressed.has(dispute.id))
   billing.bill(@contract, @links, upheld, period).price()
     == billing.bill(@contract, @links, @disputes, period).price()
+}
+
+// A price depends only on which of the disputes that touch the period are upheld.
+proof fn same_price(case: Case, a: fn(Text) -> Bool, b: fn(Text) -> Bool, period: Period) {
+  require every dispute in case.disputes {
+    if dispute.touches(period) { a(dispute.id) == b(dispute.id) }
+  }
+
+  claim case.hearing_of(period).cents_if(a) == case.hearing_of(period).cents_if(b)
+
+  billing.same_totals(
+    case.links,
+    case.disputes.filter(dispute => a(dispute.id)),
+    case.disputes.filter(dispute => b(dispute.id)),
+    case.disputes,
+    period,
+  )
 }
 
 pub proof fn order_doesnt_change_a_price(a: Case, b: Case, period: Period) {
