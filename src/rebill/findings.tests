@@ -68,6 +68,16 @@ test "a dispute that raises the price, or gives the period one, is decisive" {
   expect verdicts_for(contract_at(100, :refuse), [none, 2], [correction(0, 1)]) == [:decisive]
 }
 
+test "a dispute isn't dismissed in a period that has no corrected price" {
+  // The spike would win a credit of 8 once the gap is filled.
+  contract = contract_at(100, :refuse)
+  expect verdicts_for(contract, [none, 1, 9], [correction(2, 1)])[0].name == "unknown"
+
+  struck = dispute_on("a", 0, 1, :recover(series_from(0, [])))
+  expect verdicts_for(contract, [1, 1, 9], [correction(2, 1), struck]).map(verdict => verdict.name)
+    == ["unknown", "decisive"]
+}
+
 test "the decisive and joint disputes are those that mattered" {
   expect Verdict.all.filter(verdict => verdict.mattered) == [:decisive, :joint]
 }
