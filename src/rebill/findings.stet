@@ -49,13 +49,16 @@ pub spec fn Hearing.bears_out(self, finding: Finding, findings: [Finding]) -> Bo
   alone = @cents_if(id => id == finding.dispute_id)
   without = @cents_if(id => id != finding.dispute_id)
   rest_that_mattered = @cents_if(id => id != finding.dispute_id and mattered_in(findings, id))
+
+  // It takes a known price to show that a dispute isn't needed.
+  keeps_the_price = corrected is not none and without == corrected
   finding.price_alone?.units == alone
     and finding.price_without?.units == without
     and match finding.verdict {
       :decisive => without != corrected
       :joint => without == corrected and rest_that_mattered != corrected
-      :redundant => without == corrected and alone != original
-      :no_effect => without == corrected and alone == original
+      :redundant => keeps_the_price and alone != original
+      :no_effect => keeps_the_price and alone == original
     }
 }
 
