@@ -64,6 +64,7 @@ only that one is rejected. The `decisive` and `joint` disputes together give the
 | `joint` | Others could replace it, but it's needed if they aren't pressed |
 | `redundant` | It would change the price alone, but isn't needed beside those that mattered |
 | `no_effect` | It changes nothing alone, and isn't needed beside those that mattered |
+| `unknown` | The month has no corrected price, so it may yet matter. In such a month, the `decisive` and `joint` disputes are those that take the price away |
 
 A verdict is for one month. A dispute that mattered in one month can also change another's price,
 and it then takes more disputes to offset it there. The report lists any such under "Press these too".

@@ -13,6 +13,7 @@ pub table Verdict | mattered: Bool {
   joint           | true  // Others could replace it, but it's needed if they aren't pressed.
   redundant       | false  // It would change the price alone, but adds nothing to those that mattered.
   no_effect       | false  // It changes nothing alone, and isn't needed.
+  unknown         | false  // The period has no corrected price. It may matter once there is one.
 }
 
 // A price is none if the period would have none.
@@ -59,6 +60,7 @@ pub spec fn Hearing.bears_out(self, finding: Finding, findings: [Finding]) -> Bo
       :joint => without == corrected and rest_that_mattered != corrected
       :redundant => keeps_the_price and alone != original
       :no_effect => keeps_the_price and alone == original
+      :unknown => corrected is none and without is none
     }
 }
 
@@ -131,7 +133,8 @@ pub fn Hearing.findings(self) -> List<Finding> {
 
     price_alone = @price_under(List.filled_by(count, other => other == at))
     proof picks_by_id(self, List.filled_by(count, other => other == at), id => id == dispute.id)
-    verdict = verdict_for(is_needed[at], is_decisive[at], price_alone != original)
+    verdict =
+      verdict_for(is_needed[at], is_decisive[at], corrected is not none, price_alone != original)
     findings.push(Finding {
       dispute_id: dispute.id,
       period: dispute.period,
@@ -199,11 +202,17 @@ fn Hearing.needed_for(self, corrected: Price?, is_decisive: [Bool]) -> List<Bool
   ruling
 }
 
-table verdict_for(is_needed: Bool, is_decisive: Bool, changes_price_alone: Bool) -> Verdict {
-  true  | true  | _     => :decisive
-  true  | false | _     => :joint
-  false | _     | true  => :redundant
-  false | _     | false => :no_effect
+table verdict_for(
+  is_needed: Bool,
+  is_decisive: Bool,
+  is_priced: Bool,
+  changes_price_alone: Bool,
+) -> Verdict {
+  true  | true  | _     | _     => :decisive
+  true  | false | _     | _     => :joint
+  false | _     | true  | true  => :redundant
+  false | _     | true  | false => :no_effect
+  false | _     | false | _     => :unknown
 }
 
 // What `findings` knows of a finding before it has made the rest.
@@ -218,6 +227,7 @@ spec fn Hearing.is_finding_at(self, finding: Finding, at: Int, is_needed: [Bool]
     and finding.verdict == verdict_for(
       is_needed.get(at) == true,
       without != @cents_with(@disputes),
+      @cents_with(@disputes) is not none,
       alone != @cents_with([]),
     )
 }

@@ -71,11 +71,10 @@ test "a dispute that raises the price, or gives the period one, is decisive" {
 test "a dispute isn't dismissed in a period that has no corrected price" {
   // The spike would win a credit of 8 once the gap is filled.
   contract = contract_at(100, :refuse)
-  expect verdicts_for(contract, [none, 1, 9], [correction(2, 1)])[0].name == "unknown"
+  expect verdicts_for(contract, [none, 1, 9], [correction(2, 1)]) == [:unknown]
 
   struck = dispute_on("a", 0, 1, :recover(series_from(0, [])))
-  expect verdicts_for(contract, [1, 1, 9], [correction(2, 1), struck]).map(verdict => verdict.name)
-    == ["unknown", "decisive"]
+  expect verdicts_for(contract, [1, 1, 9], [correction(2, 1), struck]) == [:unknown, :decisive]
 }
 
 test "the decisive and joint disputes are those that mattered" {

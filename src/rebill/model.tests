@@ -199,8 +199,10 @@ test "findings match the model" (seed: u32) {
     expect (finding.verdict is :decisive) == (without != corrected)
     if finding.verdict is :decisive | :joint {
       pressed.push(dispute)
+    } else if corrected is none {
+      expect finding.verdict == :unknown
     } else {
-      expect (finding.verdict is :redundant) == (alone != original)
+      expect finding.verdict == if alone == original { :no_effect } else { :redundant }
     }
   }
 
@@ -243,5 +245,5 @@ test "the generated cases reach every verdict" {
     for finding in draw_case(u32(seed)).reopen(month).findings { seen.add(finding.verdict.name) }
   }
 
-  expect seen.size == 4
+  expect seen.size == 5
 }
