@@ -1,5 +1,5 @@
 #!/bin/sh
-# Adds the library to another project, and runs the demo there.
+# Adds the library to another project, and uses it there.
 set -eu
 
 project=$(cd "$(dirname "$0")/.." && pwd)
@@ -9,3 +9,10 @@ stet add "$project" lab/rebill
 
 sed 's#^import /rebill#import lab/rebill#' "$project/example/demo.stet" > src/main.stet
 test "$(stet run src/main.stet)" = "credit 120.00, thanks to tests"
+
+# A caller can do all that the command does.
+for file in "$project"/src/*.stet; do
+  sed 's#^import /rebill#import lab/rebill#' "$file" > "src/$(basename "$file")"
+done
+stet needs --fix
+stet check
