@@ -71,12 +71,14 @@ and it then takes more disputes to offset it there. The report lists any such un
 
 ## The library
 
-The library is the folder src/rebill/, which reads and prints nothing. Build a
+In another project, run `stet add THIS_FOLDER lab/rebill`, and write `import lab/rebill`.
+[rebill.stet](rebill.stet) lists what that gives you. It reads and prints nothing. Build a
 `Case(contract, links, disputes)`, and call `case.reopen(period)` for each billing period, which
 `Period.of_month` gives for a calendar month. Besides what the report shows, the result has each
 link's sample in the slot that set the bill. For several periods, give the disputes that mattered to
 `case.also_to_press`, which returns any others that the whole credit needs.
-[example/demo.stet](example/demo.stet) is a whole program to start from.
+`remedy.period_between(from, to)` gives a dispute's period from its times.
+[example/demo.stet](example/demo.stet) is a whole program to start from, once you change its import.
 
 The time that it takes grows with the links, times the disputes in each month. A year of 20 links with
 672 disputes takes the command about two seconds, and 160 MB.

@@ -1,10 +1,5 @@
 // Uses the library directly, on a billing period of just four slots.
-import /src/rebill/billing { Contract }
-import /src/rebill/disputes { Dispute }
-import /src/rebill/rebill { Case }
-import /src/rebill/samples { Link, Rate, Sample, Series }
-import /src/rebill/slots { Period }
-import /src/rebill/tariff { Tariff }
+import /rebill { Case, Contract, Dispute, Link, Period, Rate, Sample, Series, Tariff }
 
 fn summary() -> Text {
   rates: List<Rate> = [10_000_000, 20_000_000, 80_000_000, 90_000_000]

@@ -2,12 +2,9 @@
 import json { Json }
 import time { Timestamp, YearMonth }
 import tzdata
-import ./rebill/billing { Contract }
-import ./rebill/counters { Poll }
-import ./rebill/disputes { Dispute, Offset, Remedy }
-import ./rebill/samples { Contradiction, Rate, Sample, Series }
-import ./rebill/slots { Period }
-import ./rebill/tariff { Price }
+import /rebill {
+  Contract, Contradiction, Dispute, Offset, Period, Poll, Price, Rate, Remedy, Sample, Series,
+}
 
 pub data Month { name: YearMonth, period: Period, invoiced: Price? }
 
@@ -88,7 +85,7 @@ fn dispute_from(entry: DisputeEntry) -> Dispute {
   // outside.
   claim if succeeds {
     every stamp: Moment {
-      if result.period.has(slots.nearest(stamp)) {
+      if result.period.has(rebill.nearest_slot(stamp)) {
         result.remedy is :excuse or (entry.from.moment() - stamp < 5m and stamp < entry.to.moment())
       } else {
         stamp < entry.from.moment() or entry.to.moment() - stamp < 5m
@@ -97,7 +94,7 @@ fn dispute_from(entry: DisputeEntry) -> Dispute {
   }
 
   remedy = remedy_from(entry) catch Contradiction(e) {
-    fail entry.invalid("has two readings for {slots.timestamp_of(e.slot)}")
+    fail entry.invalid("has two readings for {rebill.timestamp_of(e.slot)}")
   }
 
   period = remedy.period_between(entry.from, entry.to) catch e { fail entry.invalid("{e}") }
@@ -115,12 +112,12 @@ fn remedy_from(entry: DisputeEntry) -> Remedy {
       :shift(Offset.of(minutes / 5) else fail entry.invalid("shifts its samples off the calendar"))
     }
     :recover_samples(found) => :recover(Series.of(found.map(sample_from)))
-    :recover_counters(polls) => :recover(counters.recover(polls))
+    :recover_counters(polls) => :recover(rebill.series_from_counters(polls))
   }
 }
 
 fn sample_from(entry: SampleEntry) -> Sample {
-  Sample { slot: slots.nearest(entry.time.moment()), rate: entry.bps }
+  Sample { slot: rebill.nearest_slot(entry.time.moment()), rate: entry.bps }
 }
 
 fn DisputeEntry.invalid(self, problem: Str) -> InvalidEntry {

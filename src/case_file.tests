@@ -34,8 +34,8 @@ test "a month starts at midnight in UTC if no zone is given" {
   // This is in summer, when London's clocks aren't on UTC.
   july = valid.replace(`"time_zone": "Europe/Amsterdam",`, "").replace(`"1970-01"`, `"2026-07"`)
   period = parse(july).months[0].period
-  expect "{slots.timestamp_of(period.from)}" == "2026-07-01T00:00:00Z"
-  expect "{slots.timestamp_of(period.to)}" == "2026-08-01T00:00:00Z"
+  expect "{rebill.timestamp_of(period.from)}" == "2026-07-01T00:00:00Z"
+  expect "{rebill.timestamp_of(period.to)}" == "2026-08-01T00:00:00Z"
 }
 
 test "a zone may be part of an hour from UTC" {

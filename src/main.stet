@@ -1,9 +1,9 @@
-// The command that drives the library in rebill/. Only this module reads or prints.
+// The command that drives the library. Only this module reads or prints.
 import cli
 import io
 import system
 import ./case_file
-import ./rebill/rebill { Case }
+import /rebill { Case }
 import ./report { MonthResult, Report }
 import ./sample_file
 

@@ -1,11 +1,7 @@
 // The report for people: each month's bills, its credit, and a verdict on each dispute.
 import time { YearMonth }
 import unicode
-import ./rebill/billing { Bill }
-import ./rebill/findings { Finding, mattered_in }
-import ./rebill/rebill { Rebill }
-import ./rebill/slots { timestamp_of }
-import ./rebill/tariff { Mbps, Money }
+import /rebill { Bill, Finding, Mbps, Money, Rebill, mattered_in, timestamp_of }
 
 pub data MonthResult { month: YearMonth, rebill: Rebill }
 

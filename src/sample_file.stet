@@ -1,8 +1,7 @@
 // Reads the recorded samples, from CSV with the columns link, time and bps.
 import csv
 import time
-import ./rebill/samples { Link, Rate, Sample, Series }
-import ./rebill/slots { Slot }
+import /rebill { Link, Rate, Sample, Series, Slot }
 
 // An empty bps cell is a missing sample, just as an absent row is.
 data Row { link: Text, time: time.Timestamp, bps: Rate? }
@@ -15,7 +14,7 @@ InvalidSamples is Shown {
   fn text(self) -> Text {
     match self {
       :absent_link(name) => "link \"{name}\" has no rows"
-      :contradiction(name, slot) => "link \"{name}\" has two rates for {slots.timestamp_of(slot)}"
+      :contradiction(name, slot) => "link \"{name}\" has two rates for {rebill.timestamp_of(slot)}"
     }
   }
 }
@@ -27,7 +26,7 @@ pub fn parse(text: Str, names: [Text]) -> List<Link> {
     row = reader.decode<Row>()
     edit recorded = by_link.get_or_insert(row.link, [])
     if row.bps is some(rate) {
-      recorded.push(Sample { slot: slots.nearest(row.time.moment()), rate })
+      recorded.push(Sample { slot: rebill.nearest_slot(row.time.moment()), rate })
     }
   }
 

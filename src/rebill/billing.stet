@@ -86,7 +86,7 @@ spec fn is_outcome_for(
 }
 
 // True if the bill follows the contract's gap rule, percentile and tariff, and counts its slots.
-pub spec fn Bill.follows(self, contract: Contract, totals: [Total], period: Period) -> Bool {
+internal spec fn Bill.follows(self, contract: Contract, totals: [Total], period: Period) -> Bool {
   is_outcome_for(@outcome, contract, totals, period)
     and @price()?.units == cents_for(contract, totals)
     and @coverage.measured == totals.count(total => total is :measured(_))

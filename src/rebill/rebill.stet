@@ -1,4 +1,4 @@
-// The library's entry point. Build a Case, and then reopen each billing period.
+// Checks a case, and reopens its billing periods.
 import ./billing { Bill, Contract, true_totals }
 import ./disputes { Dispute, have_distinct_ids, have_no_conflict }
 import ./findings { Finding, Hearing, mattered_in, untouched_are_ignored }
@@ -60,7 +60,8 @@ InvalidCase is Shown {
 }
 
 // Refuses a case that could be read in two ways, or that has a correction which wouldn't be used.
-pub fn Case.new(contract: Contract, take links: List<Link>, take disputes: List<Dispute>) -> Case {
+pub fn Case.new(contract: Contract, take links: List<Link>, take disputes: List<Dispute>) -> Case
+    fails InvalidCase {
   claim succeeds == is_valid_case(old links, old disputes)
   claim if succeeds {
     result.contract == contract and result.links == old links and result.disputes == old disputes
@@ -115,7 +116,7 @@ pub data Rebill {
 }
 
 // The period with all of the case's disputes, whether or not they touch it.
-pub spec fn Case.hearing_of(self, period: Period) -> Hearing {
+spec fn Case.hearing_of(self, period: Period) -> Hearing {
   Hearing { contract: @contract, links: @links, disputes: @disputes, period }
 }
 

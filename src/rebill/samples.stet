@@ -14,7 +14,7 @@ pub data Contradiction { slot: Slot }
 
 // Takes samples in any order. An exact repeat counts once, as where two exports overlap. Two rates
 // for one slot are refused, since choosing either could change the bill.
-pub fn Series.of(samples: [Sample]) -> Series {
+pub fn Series.of(samples: [Sample]) -> Series fails Contradiction {
   claim fails == any one in samples {
     any other in samples { one.slot == other.slot and one.rate != other.rate }
   }

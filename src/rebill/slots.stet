@@ -27,7 +27,7 @@ spec fn nanos_of(timestamp: time.Timestamp) -> Int {
 }
 
 // Every slot that has some of the time from `from` up to `to`, or none unless `to` is later.
-pub fn Period.covering(from: time.Timestamp, to: time.Timestamp) -> Period? {
+internal fn Period.covering(from: time.Timestamp, to: time.Timestamp) -> Period? {
   claim if result is some(period) {
     period.from * 300_000_000_000 <= nanos_of(from) < (period.from + 1) * 300_000_000_000
       and (period.to - 1) * 300_000_000_000 < nanos_of(to) <= period.to * 300_000_000_000

@@ -1,0 +1,72 @@
+// Reopens percentile bandwidth bills. Build a Case, and then reopen each billing period.
+//
+// This is all that another project can import. The code is in src/rebill/.
+pub module
+
+import time
+import ./src/rebill/billing
+import ./src/rebill/counters
+import ./src/rebill/disputes
+import ./src/rebill/findings
+import ./src/rebill/gaps
+import ./src/rebill/ranking
+import ./src/rebill/rebill
+import ./src/rebill/samples
+import ./src/rebill/slots
+import ./src/rebill/tariff
+
+pub type Case = rebill.Case
+pub type InvalidCase = rebill.InvalidCase
+pub type Flaw = rebill.Flaw
+
+// The contract.
+pub type Contract = billing.Contract
+pub type Percent = ranking.Percent
+pub type Percentile = ranking.Percentile
+pub type GapRule = gaps.GapRule
+pub type Tariff = tariff.Tariff
+pub type Money = tariff.Money
+pub type Price = tariff.Price
+pub type FineMoney = tariff.FineMoney
+pub type UnitPrice = tariff.UnitPrice
+pub type Mbps = tariff.Mbps
+pub type Commit = tariff.Commit
+pub type Step = tariff.Step
+
+// The traffic.
+pub type Link = samples.Link
+pub type Series = samples.Series
+pub type Sample = samples.Sample
+pub type Rate = samples.Rate
+pub type Contradiction = samples.Contradiction
+pub type Poll = counters.Poll
+pub type Slot = slots.Slot
+pub type Period = slots.Period
+
+// The disputes.
+pub type Dispute = disputes.Dispute
+pub type Remedy = disputes.Remedy
+pub type Offset = disputes.Offset
+pub type InvalidPeriod = disputes.InvalidPeriod
+
+// What reopening a period returns.
+pub type Rebill = rebill.Rebill
+pub type Bill = billing.Bill
+pub type Coverage = billing.Coverage
+pub type Outcome = billing.Outcome
+pub type Charge = billing.Charge
+pub type Unpriced = billing.Unpriced
+pub type Finding = findings.Finding
+pub type Verdict = findings.Verdict
+
+// The slot of a sample that's stamped with this time.
+pub fn nearest_slot(moment: Moment) -> Slot { slots.nearest(moment) }
+
+// When the slot starts.
+pub fn timestamp_of(slot: Slot) -> time.Timestamp { slots.timestamp_of(slot) }
+
+// The samples that these raw counter readings give, for a recovery.
+pub fn series_from_counters(polls: [Poll]) -> Series fails Contradiction { counters.recover(polls) }
+
+// True if one of these findings says that the dispute mattered.
+pub spec fn mattered_in(found: [Finding], id: Text) -> Bool { findings.mattered_in(found, id) }
