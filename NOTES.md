@@ -9,7 +9,19 @@ SPEC.md is a short brief. Each of these can change a price, so check the answer 
 - **What if only one pooled link is excused or missing?** The whole slot is excused or missing, since
   a sum of the other links would treat that one as zero.
 - **Which clock does a dispute go by?** A shift names its period by the wrong clock. An excuse or a
-  recovery names the true time, and applies to whatever is there after the shifts.
+  recovery names the true time, and applies to whatever is there after the shifts. So a sample that's
+  excused by its wrong stamp can be shifted out of the excuse, and set the bill.
+- **Is a sample excused if it's only partly in the excuse?** Here it is if the excuse touches its
+  nearest slot. So one stamped 00:13 can set the bill under an excuse that ends at 00:15, and one
+  stamped 00:09:58 is excused by one that starts at 00:14:58. Going by each sample's own stamp would
+  avoid both, but a poller that's a second early would then change what's excused.
+- **Should a shift into a month that isn't listed be refused?** Here it's accepted with no remark, and
+  that month isn't billed again. So the total credit leaves out anything that's now owed for it.
+- **Should counter readings that give no sample be refused?** Here the period becomes gaps, as it does
+  if they're ten minutes apart. Under `skip`, that can earn a credit though nothing was recovered.
+- **Are all the counters 64 bits wide?** That's assumed. A counter that went down is taken as reset, and
+  a wrap or a reset can't be seen if it has passed its old value by the next reading. A 32-bit counter
+  can do that above 114 Mbps, and the recovered rate is then too low.
 - **What if a shifted sample lands on one that wasn't shifted?** The shifted one wins, and the result
   says how many samples were overwritten.
 - **Inbound, outbound or both?** A sample is one rate, in whichever direction is billed. A contract
@@ -41,13 +53,10 @@ SPEC.md is a short brief. Each of these can change a price, so check the answer 
 - A dispute covers every slot that its period touches. A shift or a recovery is refused if it starts
   in the second half of a slot or ends in the first half, as that slot's sample could be outside it.
 - A shift has to be a multiple of five minutes. The slots that it leaves are gaps.
-- A shift can move samples into another month, which is only billed again if the case lists it.
 - On one link, two recoveries can't overlap, and two shifts can't move or land on the same slot.
 - Recovered samples are for one link, and have to be inside their dispute's period.
 - Two counter readings give a sample only if they're in neighboring slots, and at least 2.5 but under
   7.5 minutes apart. Its rate is rounded down to a whole bit per second.
-- A counter that wrapped is taken as reset. A reset can't be seen if the counter has passed its old
-  value by the next reading.
 - If several slots have the billed rate, the earliest is named.
 - A price is rounded once, and half a cent rounds up. A rate or a price too large for 64 bits leaves
   the month without a price.

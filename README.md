@@ -80,8 +80,8 @@ link's sample in the slot that set the bill. For several periods, give the dispu
 `remedy.period_between(from, to)` gives a dispute's period from its times.
 [example/demo.stet](example/demo.stet) is a whole program to start from, once you change its import.
 
-The time that it takes grows with the links, times the disputes in each month. A year of 20 links with
-672 disputes takes the command about two seconds, and 160 MB.
+The time that it takes grows with the links times the disputes, and faster once there are thousands of
+disputes. A year of 20 links with 672 disputes takes the command about two seconds, and 160 MB.
 
 ## What's proved, and what's tested
 
@@ -119,7 +119,7 @@ dispute upheld, and the corrected one, with all of the case's.
 - A sample from counters is the mean rate between two readings in neighboring slots, rounded down, and
   never one across a counter that went down.
 - The disputes that mattered, with those under "Press these too", get every month's corrected price.
-  None of the latter could be left out, and there are none if the former are enough.
+  `Case.also_to_press` returns none that could be left out, and none at all if those given are enough.
 - The total credit is the sum of every month's, and is unknown if any of those is.
 
 The proofs are about calls that return, and rely on std's claims. They begin at the library's values
@@ -132,6 +132,6 @@ counter readings give a sample or are refused. A model also checks the bills, cr
 case a claim misstates its rule.
 
 **Only tested, by examples:** reading the files (including that each row and recovered sample is put in
-its nearest slot, and the defaults), where a month starts and ends, which of several equivalent
-disputes is kept, that the command gives each month its own period and invoice, the report's text, and
-the exit codes.
+its nearest slot, and the defaults), that a shift or a recovery with usable times is accepted, where a
+month starts and ends, which of several equivalent disputes is kept, that the command gives each month
+its own period and invoice, the report's text, and the exit codes.
