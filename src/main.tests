@@ -206,3 +206,88 @@ test "bad input is refused, and no report is printed" with scenarios {
       == refused(`in the samples: link "a" has two rates for 2026-02-01T00:10:00Z`)
   })
 }
+
+const month_end_csv = """
+  link,time,bps
+  a,2026-03-31T23:45:00Z,10000000
+  a,2026-03-31T23:50:00Z,40000000
+  a,2026-03-31T23:55:00Z,90000000
+  a,2026-04-01T00:05:00Z,20000000
+  """
+
+// A dispute over link a, whose times are in 2026.
+fn dispute_json(id: Str, from: Str, to: Str, remedy: Str) -> Text {
+  period = "\"from\": \"2026-{from}:00Z\", \"to\": \"2026-{to}:00Z\""
+  "\{\"id\": \"{id}\", \"links\": [\"a\"], {period}, \"remedy\": {remedy}}"
+}
+
+// Reopens these months of 2026, each of which costs 1.00 for each Mbps of its highest sample.
+fn run_months(months: [Str], disputes: [Text], samples: Str = month_end_csv) -> CommandResult {
+  entries = months.map(month => "\{\"month\": \"2026-{month}\"}")
+  write_file("samples", samples)
+  write_file(
+    "case",
+    """
+      \{
+        "contract": \{"percentile": 100, "gap_rule": "skip", "tariff": \{"price_per_mbps": 1}},
+        "links": ["a"], "months": [{entries.join(", ")}], "disputes": [{disputes.join(", ")}]
+      }
+      """,
+  )
+  run_command("case samples")
+}
+
+// What a successful run prints after its months, which is any lists and then the total.
+fn summary_of(result: CommandResult) -> Text {
+  expect result.exit_code == 0 and result.stderr == ""
+  blocks = result.stdout.split_text("\n\n").list()
+  last_table = blocks.find_last_where(block => block.contains("  Price")) else panic("no table")
+  blocks[last_table + 1..].join("\n\n")
+}
+
+const outside_heading =
+  "Disputes that also reach outside these months, where the total doesn't count them:"
+
+test "a shift is pointed out unless both of its months are listed" with scenarios {
+  clock = dispute_json("clock", "03-31T23:55", "04-01T00:00", `{"shift_minutes": 5}`)
+  listed = "{outside_heading}\nclock\n\n"
+  with_tool(() => {
+    expect summary_of(run_months(["03"], [clock])) == "{listed}Total credit: 50.00\n"
+    expect summary_of(run_months(["04"], [clock])) == "{listed}Total credit: -70.00\n"
+    expect summary_of(run_months(["03", "04"], [clock])) == "Total credit: -20.00\n"
+    expect summary_of(run_months(["04", "03"], [clock])) == "Total credit: -20.00\n"
+  })
+}
+
+test "an excuse that runs past the months is listed after one that touches none" with scenarios {
+  inside = dispute_json("tests", "03-31T23:55", "04-01T00:00", `"excuse"`)
+  longer = dispute_json("tests", "03-31T23:55", "04-01T00:05", `"excuse"`)
+  typo = dispute_json("typo", "06-01T00:00", "06-01T01:00", `"excuse"`)
+  ending = "{outside_heading}\ntests\n\nTotal credit: 50.00\n"
+  with_tool(() => {
+    expect summary_of(run_months(["03"], [inside])) == "Total credit: 50.00\n"
+    expect summary_of(run_months(["03"], [longer])) == ending
+    expect summary_of(run_months(["03"], [longer, typo]))
+      == "Disputes that touch none of these months:\ntypo\n\n{ending}"
+  })
+}
+
+test "an excuse reaches the month between its ends, but a shift skips it" with scenarios {
+  samples = "{month_end_csv}\na,2026-05-01T00:00:00Z,30000000\na,2026-05-01T00:05:00Z,5000000"
+  excuse = dispute_json("tests", "03-31T23:55", "05-01T00:05", `"excuse"`)
+  shift = dispute_json("clock", "03-31T23:55", "04-01T00:00", `{"shift_minutes": 43215}`)
+  with_tool(() => {
+    expect summary_of(run_months(["03", "05"], [excuse], samples))
+      == "{outside_heading}\ntests\n\nTotal credit: 75.00\n"
+    expect summary_of(run_months(["03", "05"], [shift], samples)) == "Total credit: -10.00\n"
+  })
+}
+
+test "disputes that reach outside are in the case's order, even with no effect" with scenarios {
+  struck = dispute_json("struck", "02-28T23:55", "03-01T00:05", `{"recover_samples": []}`)
+  quiet = dispute_json("quiet", "02-01T00:00", "03-02T00:00", `"excuse"`)
+  with_tool(() => {
+    expect summary_of(run_months(["03"], [struck, quiet]))
+      == "{outside_heading}\nstruck\nquiet\n\nTotal credit: 0.00\n"
+  })
+}
