@@ -3,7 +3,7 @@ import cli
 import io
 import system
 import ./case_file
-import /rebill { Case }
+import /rebill { Case, Period }
 import ./report { MonthResult, Report }
 import ./sample_file
 
@@ -42,6 +42,14 @@ fn report_on(case: Case, months: [case_file.Month]) -> Report {
     case.is_won_by(report.mattered_ids(result.months) + result.also_to_press, month.period)
   }
 
+  // Unless the report points a dispute out, every other month costs the same with no dispute
+  // pressed as with all of them, so the total leaves nothing out.
+  claim if result.reaching_outside.is_empty() and result.unheard_ids().is_empty() {
+    every other: Period {
+      months.any(month => month.period.overlaps(other)) or case.is_won_by([], other)
+    }
+  }
+
   results = months.map(month => MonthResult {
     month: month.name,
     rebill: case.reopen(month.period, month.invoiced),
@@ -54,6 +62,7 @@ fn report_on(case: Case, months: [case_file.Month]) -> Report {
       report.mattered_ids(results),
       months.map(month => month.period),
     ),
+    reaching_outside: [],
   }
 }
 

@@ -8,7 +8,8 @@ pub data MonthResult { month: YearMonth, rebill: Rebill }
 pub data Report {
   months: List<MonthResult>,
   dispute_ids: List<Text>,
-  also_to_press: List<Text>,  // The whole credit needs these, though they mattered in no month.
+  also_to_press: List<Text>,     // The whole credit needs these, though they mattered in no month.
+  reaching_outside: List<Text>,  // These may also change the price of a month that isn't listed.
 }
 
 // The ids of the disputes that mattered in any of the months.
@@ -30,15 +31,15 @@ pub fn Report.as_text(self) -> Text {
       "Press these too, as a dispute that mattered in one month affects another:",
       @also_to_press,
     )
-    + @unheard_section()
+    + id_list("Disputes that touch none of these months:", @unheard_ids())
     + total_line(@months)
 }
 
 // Without this, a dispute with a mistyped date would just be absent from the report.
-fn Report.unheard_section(self) -> Text {
+pub fn Report.unheard_ids(self) -> List<Text> {
   heard =
     Set.of(@months.flat_map(month => month.rebill.findings.map(finding => finding.dispute_id)))
-  id_list("Disputes that touch none of these months:", @dispute_ids.filter(id => not heard.has(id)))
+  @dispute_ids.filter(id => not heard.has(id))
 }
 
 fn id_list(title: Str, ids: [Text]) -> Text {
