@@ -15,8 +15,6 @@ SPEC.md is a short brief. Each of these can change a price, so check the answer 
   nearest slot. So one stamped 00:13 can set the bill under an excuse that ends at 00:15, and one
   stamped 00:09:58 is excused by one that starts at 00:14:58. Going by each sample's own stamp would
   avoid both, but a poller that's a second early would then change what's excused.
-- **Should a shift into a month that isn't listed be refused?** Here it's accepted with no remark, and
-  that month isn't billed again. So the total credit leaves out anything that's now owed for it.
 - **Should counter readings that give no sample be refused?** Here the period becomes gaps, as it does
   if they're ten minutes apart. Under `skip`, that can earn a credit though nothing was recovered.
 - **Are all the counters 64 bits wide?** That's assumed. A counter that went down is taken as reset, and
@@ -44,6 +42,8 @@ SPEC.md is a short brief. Each of these can change a price, so check the answer 
 6. If I press only the disputes that I'm told mattered, I get the whole credit. That holds for each
    month by its verdicts, and for all of them at once with any that I'm told to press too.
 7. The order in which I list samples, links or disputes doesn't change a price.
+8. If no dispute is listed as reaching outside my months or as touching none, my disputes change no
+   other month's price.
 
 ## Other rules that a user would notice
 

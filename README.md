@@ -69,6 +69,11 @@ only that one is rejected. The `decisive` and `joint` disputes together give the
 A verdict is for one month. A dispute that mattered in one month can also change another's price,
 and it then takes more disputes to offset it there. The report lists any such under "Press these too".
 
+The total credit is only for the months that are listed. Just before it, the report names any
+disputes that touch none of them, and then any that touch one but also reach outside them, whatever
+their verdicts. A shift reaches the slots that it leaves and those that it lands on, but not those
+between. To see what such a dispute costs in its other months, list those too.
+
 ## The library
 
 In another project, run `stet add THIS_FOLDER lab/rebill`, and write `import lab/rebill`.
@@ -77,6 +82,7 @@ In another project, run `stet add THIS_FOLDER lab/rebill`, and write `import lab
 `Period.of_month` gives for a calendar month. Besides what the report shows, the result has each
 link's sample in the slot that set the bill. For several periods, give the disputes that mattered to
 `case.also_to_press`, which returns any others that the whole credit needs.
+`case.reaching_outside(periods)` returns the disputes that touch them and also reach outside them.
 `remedy.period_between(from, to)` gives a dispute's period from its times.
 [example/demo.stet](example/demo.stet) is a whole program to start from, once you change its import.
 
@@ -121,6 +127,10 @@ dispute upheld, and the corrected one, with all of the case's.
 - The disputes that mattered, with those under "Press these too", get every month's corrected price.
   `Case.also_to_press` returns none that could be left out, and none at all if those given are enough.
 - The total credit is the sum of every month's, and is unknown if any of those is.
+- `Case.reaching_outside` returns just the disputes that reach both a slot in the periods and a slot
+  in none of them, in the case's order.
+- If no dispute is listed as reaching outside the months or as touching none, then any period outside
+  them has the same price with all the disputes as with none.
 
 The proofs are about calls that return, and rely on std's claims. They begin at the library's values
 and end before the report's text. `stet prove --list-claims` prints them.
@@ -128,8 +138,8 @@ and end before the report's text. `stet prove --list-claims` prints them.
 **Checked on every call:** the indexes and arithmetic that aren't proved safe.
 
 **Only tested, against a plain model on generated cases:** the count of overwritten samples, and which
-counter readings give a sample or are refused. A model also checks the bills, credits and findings, in
-case a claim misstates its rule.
+counter readings give a sample or are refused. A model also checks the bills, credits, findings and
+disputes that reach outside, in case a claim misstates its rule.
 
 **Only tested, by examples:** reading the files (including that each row and recovered sample is put in
 its nearest slot, and the defaults), that a shift or a recovery with usable times is accepted, where a

@@ -3,7 +3,7 @@ import cli
 import io
 import system
 import ./case_file
-import /rebill { Case, Period }
+import /rebill { Case }
 import ./report { MonthResult, Report }
 import ./sample_file
 
@@ -42,12 +42,9 @@ fn report_on(case: Case, months: [case_file.Month]) -> Report {
     case.is_won_by(report.mattered_ids(result.months) + result.also_to_press, month.period)
   }
 
-  // Unless the report points a dispute out, every other month costs the same with no dispute
-  // pressed as with all of them, so the total leaves nothing out.
+  // Unless the report points a dispute out, its total leaves out nothing that the disputes change.
   claim if result.reaching_outside.is_empty() and result.unheard_ids().is_empty() {
-    every other: Period {
-      months.any(month => month.period.overlaps(other)) or case.is_won_by([], other)
-    }
+    case.changes_no_price_outside(months.map(month => month.period))
   }
 
   results = months.map(month => MonthResult {
@@ -55,15 +52,28 @@ fn report_on(case: Case, months: [case_file.Month]) -> Report {
     rebill: case.reopen(month.period, month.invoiced),
   })
 
-  Report {
+  periods = months.map(month => month.period)
+  reported = Report {
     months: results,
     dispute_ids: case.disputes.map(dispute => dispute.id),
-    also_to_press: case.also_to_press(
-      report.mattered_ids(results),
-      months.map(month => month.period),
-    ),
-    reaching_outside: [],
+    also_to_press: case.also_to_press(report.mattered_ids(results), periods),
+    reaching_outside: case.reaching_outside(periods),
   }
+
+  prove if reported.reaching_outside.is_empty() and reported.unheard_ids() returns [] {
+    case.changes_no_price_outside(periods)
+  } by {
+    prove every dispute in case.disputes { reported.dispute_ids.has(dispute.id) }
+    prove every dispute in case.disputes {
+      reported.months.any(month => month.rebill.has_finding_on(dispute.id))
+    }
+
+    prove every dispute in case.disputes { periods.any(period => dispute.touches(period)) }
+    prove every dispute in case.disputes { not dispute.reaches_outside(periods) }
+    case.other_prices_are_unchanged(periods)
+  }
+
+  reported
 }
 
 fn read_file(file: cli.File) -> Text {

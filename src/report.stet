@@ -32,11 +32,20 @@ pub fn Report.as_text(self) -> Text {
       @also_to_press,
     )
     + id_list("Disputes that touch none of these months:", @unheard_ids())
+    + id_list(
+      "Disputes that also reach outside these months, where the total doesn't count them:",
+      @reaching_outside,
+    )
     + total_line(@months)
 }
 
 // Without this, a dispute with a mistyped date would just be absent from the report.
 pub fn Report.unheard_ids(self) -> List<Text> {
+  claim every id: Text {
+    result.has(id)
+      == (@dispute_ids.has(id) and not @months.any(month => month.rebill.has_finding_on(id)))
+  }
+
   heard =
     Set.of(@months.flat_map(month => month.rebill.findings.map(finding => finding.dispute_id)))
   @dispute_ids.filter(id => not heard.has(id))

@@ -72,6 +72,15 @@ pub fn Dispute.touches(self, period: Period) -> Bool {
     or (@remedy is :shift(offset) and @part_landing_in(period, offset) is not none)
 }
 
+// True if the dispute could change a slot that's in none of these periods.
+pub fn Dispute.reaches_outside(self, periods: [Period]) -> Bool {
+  claim result == any slot: Int { @reaches(slot) and slots.is_outside(slot, periods) }
+
+  slots.first_outside(periods, @period.from) < @period.to
+    or (@remedy is :shift(offset)
+      and slots.first_outside(periods, @period.from + offset) < @period.to + offset)
+}
+
 // True if the two give different accounts of one slot or one sample, so that their order would
 // decide the bill.
 pub fn Dispute.conflicts_with(self, other: Dispute) -> Bool {

@@ -230,6 +230,34 @@ test "any disputes can be added to until they win every period's price" (seed: u
   }
 }
 
+// The slots of the dispute's period, and any that it shifts them to.
+fn reached_slots(dispute: Dispute) -> List<Int> {
+  var reached = List<Int>()
+  for slot in dispute.period.from..dispute.period.to {
+    reached.push(slot)
+    if dispute.remedy is :shift(offset) { reached.push(slot + offset) }
+  }
+
+  reached
+}
+
+test "the disputes that reach outside some periods match the model" (seed: u32, layout: u32) {
+  case = draw_case(seed)
+  var rng = random.new(layout), periods = List<Period>()
+  for _ in 0..rng.below(5) {
+    from = rng.below(slot_count)
+    periods.push(Period { from, to: from + 1 + rng.below(8) })
+  }
+
+  expected = case.disputes.filter(dispute => {
+    is_inside =
+      reached_slots(dispute).map(slot => periods.any(period => period.from <= slot < period.to))
+    is_inside.has(true) and is_inside.has(false)
+  })
+
+  expect case.reaching_outside(periods) == expected.map(dispute => dispute.id)
+}
+
 test "the order of links and disputes doesn't change the bill" (seed: u32, order: u32) {
   case = draw_case(seed)
   var rng = random.new(order), links = copy case.links, disputes = copy case.disputes

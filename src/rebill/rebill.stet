@@ -115,6 +115,10 @@ pub data Rebill {
   overwritten: Size,  // How many recorded samples had a shifted one land on them.
 }
 
+pub spec fn Rebill.has_finding_on(self, id: Text) -> Bool {
+  any finding in @findings { finding.dispute_id == id }
+}
+
 // The period with all of the case's disputes, whether or not they touch it.
 spec fn Case.hearing_of(self, period: Period) -> Hearing {
   Hearing { contract: @contract, links: @links, disputes: @disputes, period }
@@ -145,6 +149,7 @@ pub fn Case.reopen(self, period: Period, invoiced: Price? = none) -> Rebill {
     == @disputes
       .filter(dispute => dispute.touches(period))
       .map(dispute => (dispute.id, dispute.period))
+  claim every dispute in @disputes { result.has_finding_on(dispute.id) == dispute.touches(period) }
   claim every finding in result.findings { whole.bears_out(finding, result.findings) }
 
   // Pressing only the disputes that mattered gets the corrected price.
@@ -173,6 +178,25 @@ pub fn Case.reopen(self, period: Period, invoiced: Price? = none) -> Rebill {
 }
 
 fn credit_for(paid: Price?, owed: Price?) -> Money? { (try paid) - (try owed) }
+
+// The ids of the disputes that touch one of the periods and also reach a slot that's in none, in
+// the case's order. The periods' credits leave out whatever these disputes change there.
+pub fn Case.reaching_outside(self, periods: [Period]) -> List<Text> {
+  claim result
+    == @disputes.filter(dispute => straddles(dispute, periods)).map(dispute => dispute.id)
+
+  @disputes
+    .filter(
+      dispute => periods.any(period => dispute.touches(period)) and dispute.reaches_outside(periods)
+    )
+    .map(dispute => dispute.id)
+}
+
+spec fn straddles(dispute: Dispute, periods: [Period]) -> Bool {
+  (any slot: Int {
+    dispute.reaches(slot) and not slots.is_outside(slot, periods)
+  }) and any slot: Int { dispute.reaches(slot) and slots.is_outside(slot, periods) }
+}
 
 // The ids of the disputes to press beside `pressed`, so that every period gets its corrected price.
 // A verdict is for one period, and a dispute that mattered in one can change the price of another,
@@ -236,6 +260,13 @@ pub spec fn Case.is_won_by(self, ids: [Text], period: Period) -> Bool {
   whole.cents_if(id => ids.has(id)) == whole.cents_with(@disputes)
 }
 
+// True if any period apart from these costs the same with no dispute pressed as with all of them.
+pub spec fn Case.changes_no_price_outside(self, periods: [Period]) -> Bool {
+  every other: Period {
+    periods.any(period => period.overlaps(other)) or @is_won_by([], other)
+  }
+}
+
 fn Case.wins(self, ids: [Text], period: Period) -> Bool {
   claim result == @is_won_by(ids, period)
 
@@ -260,6 +291,19 @@ proof fn same_price(case: Case, a: fn(Text) -> Bool, b: fn(Text) -> Bool, period
     case.disputes,
     period,
   )
+}
+
+// Disputes that stay within some periods change the price of no other.
+pub proof fn Case.other_prices_are_unchanged(self, periods: [Period]) {
+  require every dispute in @disputes { not dispute.reaches_outside(periods) }
+
+  claim @changes_no_price_outside(periods)
+
+  prove every other: Period {
+    if not periods.any(period => period.overlaps(other)) { @is_won_by([], other) }
+  } by {
+    billing.same_totals(@links, [], @disputes, @disputes, other)
+  }
 }
 
 pub proof fn order_doesnt_change_a_price(a: Case, b: Case, period: Period) {

@@ -60,3 +60,20 @@ pub fn Period.size(self) -> Size { @to - @from }
 pub fn Period.has(self, slot: Int) -> Bool { @from <= slot < @to }
 
 pub fn Period.overlaps(self, other: Period) -> Bool { @from < other.to and other.from < @to }
+
+pub spec fn is_outside(slot: Int, periods: [Period]) -> Bool {
+  every period in periods { slot < period.from or period.to <= slot }
+}
+
+// The first slot from `start` on that's in none of the periods, which may be in any order.
+pub fn first_outside(periods: [Period], start: Int) -> Int {
+  claim start <= result, is_outside(result, periods)
+  claim every earlier in start..result { not is_outside(earlier, periods) }
+
+  var slot = start
+  for period in periods.sorted_by(period => period.from) {
+    if period.has(slot) { slot = period.to }
+  }
+
+  slot
+}
