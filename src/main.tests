@@ -291,3 +291,42 @@ test "disputes that reach outside are in the case's order, even with no effect" 
       == "{outside_heading}\nstruck\nquiet\n\nTotal credit: 0.00\n"
   })
 }
+
+// Recovers the end of March, from pairs of a time in 2026 and octets.
+fn counters_json(from: Str, readings: [(Str, Int)]) -> Text {
+  polls = readings.map(((time, octets)) => "\{\"time\": \"2026-{time}:00Z\", \"octets\": {octets}}")
+  dispute_json("reset", from, "04-01T00:00", "\{\"recover_counters\": [{polls.join(", ")}]}")
+}
+
+const useless_readings =
+  `in the case: dispute "reset" needs a counter reading at both ends of a slot`
+    + " of its period, at least 2.5 but under 7.5 minutes apart"
+
+test "counter readings that say nothing about any slot earn no credit" with scenarios {
+  readings = [("03-31T23:50", 0), ("04-01T00:00", 4_875_000_000)]
+  reset = counters_json("03-31T23:50", readings[..each(2, 1, 0)])
+  with_tool(() => {
+    expect run_months(["03"], [reset]) == refused(useless_readings)
+  })
+}
+
+test "one slot with a counter reading at both ends is enough" with scenarios {
+  readings = [("03-31T23:50", 0), ("03-31T23:55", 1_500_000_000), ("04-01T00:00", 4_875_000_000)]
+  both_slots = counters_json("03-31T23:50", readings)
+  one_slot = counters_json("03-31T23:50", readings[..2])
+  with_tool(() => {
+    expect summary_of(run_months(["03"], [both_slots])) == "Total credit: 0.00\n"
+    expect summary_of(run_months(["03"], [one_slot])) == "Total credit: 50.00\n"
+  })
+}
+
+test "a counter that went down leaves a gap, but only if that was in the period" with scenarios {
+  inside = counters_json("03-31T23:55", [("03-31T23:55", 5000), ("04-01T00:00", 100)])
+  day_before = counters_json("03-31T23:55", [("03-30T23:55", 5000), ("03-31T00:00", 100)])
+  struck = dispute_json("reset", "03-31T23:55", "04-01T00:00", `{"recover_samples": []}`)
+  with_tool(() => {
+    expect summary_of(run_months(["03"], [inside])) == "Total credit: 50.00\n"
+    expect summary_of(run_months(["03"], [struck])) == "Total credit: 50.00\n"
+    expect run_months(["03"], [day_before]) == refused(useless_readings)
+  })
+}
