@@ -68,5 +68,10 @@ pub fn timestamp_of(slot: Slot) -> time.Timestamp { slots.timestamp_of(slot) }
 // The samples that these raw counter readings give, for a recovery.
 pub fn series_from_counters(polls: [Poll]) -> Series fails Contradiction { counters.recover(polls) }
 
+// True if some slot of the period has a reading at both ends, 2.5 to under 7.5 minutes apart.
+pub spec fn span_a_slot(polls: [Poll], period: Period) -> Bool {
+  counters.span_a_slot(polls, period)
+}
+
 // True if one of these findings says that the dispute mattered.
 pub spec fn mattered_in(found: [Finding], id: Text) -> Bool { findings.mattered_in(found, id) }

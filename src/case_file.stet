@@ -93,6 +93,11 @@ fn dispute_from(entry: DisputeEntry) -> Dispute {
     }
   }
 
+  // Counter readings that say nothing about any slot of their period never get to change a price.
+  claim if succeeds and entry.remedy is :recover_counters(polls) {
+    rebill.span_a_slot(polls, result.period)
+  }
+
   remedy = remedy_from(entry) catch Contradiction(e) {
     fail entry.invalid("has two readings for {rebill.timestamp_of(e.slot)}")
   }

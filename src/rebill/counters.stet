@@ -1,6 +1,6 @@
 // Recovers samples from the raw readings of an interface's octet counter.
 import ./samples { Contradiction, Rate, Sample, Series }
-import ./slots
+import ./slots { Period }
 
 pub data Poll { time: Moment, octets: u64 }
 
@@ -19,6 +19,18 @@ spec fn is_mean_rate(rate: Int, earlier: Poll, later: Poll) -> Bool {
   micros = (later.time - earlier.time).micros()
   bits = (later.octets - earlier.octets) * 8
   rate * micros <= bits * 1_000_000 < (rate + 1) * micros
+}
+
+// True if some slot of the period has a poll at both ends, about five minutes apart. Those tell
+// either its rate or that the counter was reset.
+pub spec fn span_a_slot(polls: [Poll], period: Period) -> Bool {
+  any earlier in polls {
+    any later in polls {
+      period.from <= slots.nearest(earlier.time) < period.to
+        and slots.nearest(later.time) == slots.nearest(earlier.time) + 1
+        and 150s <= later.time - earlier.time < 450s
+    }
+  }
 }
 
 // Takes polls in any order, and returns a sample for each slot that has one at both ends. Two
