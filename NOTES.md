@@ -15,8 +15,6 @@ SPEC.md is a short brief. Each of these can change a price, so check the answer 
   nearest slot. So one stamped 00:13 can set the bill under an excuse that ends at 00:15, and one
   stamped 00:09:58 is excused by one that starts at 00:14:58. Going by each sample's own stamp would
   avoid both, but a poller that's a second early would then change what's excused.
-- **Should counter readings that give no sample be refused?** Here the period becomes gaps, as it does
-  if they're ten minutes apart. Under `skip`, that can earn a credit though nothing was recovered.
 - **Are all the counters 64 bits wide?** That's assumed. A counter that went down is taken as reset, and
   a wrap or a reset can't be seen if it has passed its old value by the next reading. A 32-bit counter
   can do that above 114 Mbps, and the recovered rate is then too low.
@@ -44,6 +42,7 @@ SPEC.md is a short brief. Each of these can change a price, so check the answer 
 7. The order in which I list samples, links or disputes doesn't change a price.
 8. If no dispute is listed as reaching outside my months or as touching none, my disputes change no
    other month's price.
+9. Counter readings that say nothing about any slot of their period never change my price.
 
 ## Other rules that a user would notice
 
@@ -55,8 +54,7 @@ SPEC.md is a short brief. Each of these can change a price, so check the answer 
 - A shift has to be a multiple of five minutes. The slots that it leaves are gaps.
 - On one link, two recoveries can't overlap, and two shifts can't move or land on the same slot.
 - Recovered samples are for one link, and have to be inside their dispute's period.
-- Two counter readings give a sample only if they're in neighboring slots, and at least 2.5 but under
-  7.5 minutes apart. Its rate is rounded down to a whole bit per second.
+- A rate from counters is rounded down to a whole bit per second.
 - If several slots have the billed rate, the earliest is named.
 - A price is rounded once, and half a cent rounds up. A rate or a price too large for 64 bits leaves
   the month without a price.

@@ -53,6 +53,10 @@ minutes, in RFC 3339. The rate is whole bits per second. An absent row or an emp
 | `{"recover_samples": [{"time": …, "bps": …}]}` | These replace all of the period's samples, and any slot without one is a gap. So an empty list strikes the period out |
 | `{"recover_counters": [{"time": …, "octets": …}]}` | The same, from raw counter readings. A slot in which the counter went down is a gap |
 
+A slot has a counter reading at both ends if one is nearest to its start and one to its end, and
+they're at least 2.5 but under 7.5 minutes apart. Any other slot is a gap. A recovery from counters is
+refused unless some slot of its period has such a pair, which counts even if the counter went down.
+
 ## Which disputes mattered
 
 *Price alone* is the month's price if only that dispute is upheld, and *price without* is its price if
@@ -83,7 +87,9 @@ In another project, run `stet add THIS_FOLDER lab/rebill`, and write `import lab
 link's sample in the slot that set the bill. For several periods, give the disputes that mattered to
 `case.also_to_press`, which returns any others that the whole credit needs.
 `case.reaching_outside(periods)` returns the disputes that touch them and also reach outside them.
-`remedy.period_between(from, to)` gives a dispute's period from its times.
+`remedy.period_between(from, to)` gives a dispute's period from its times. To recover from counters,
+get the dispute's period first, from `period_to_repair(from, to)`, and pass it to
+`series_from_counters(polls, period)`, which refuses readings that say nothing about it.
 [example/demo.stet](example/demo.stet) is a whole program to start from, once you change its import.
 
 The time that it takes grows with the links times the disputes, and faster once there are thousands of
@@ -124,6 +130,8 @@ dispute upheld, and the corrected one, with all of the case's.
   times. A shift or a recovery covers none that's wholly outside them, but an excuse can.
 - A sample from counters is the mean rate between two readings in neighboring slots, rounded down, and
   never one across a counter that went down.
+- Counter readings are accepted only if some slot of their period has one at both ends, and they're
+  refused as useless only if none has.
 - The disputes that mattered, with those under "Press these too", get every month's corrected price.
   `Case.also_to_press` returns none that could be left out, and none at all if those given are enough.
 - The total credit is the sum of every month's, and is unknown if any of those is.
@@ -138,8 +146,8 @@ and end before the report's text. `stet prove --list-claims` prints them.
 **Checked on every call:** the indexes and arithmetic that aren't proved safe.
 
 **Only tested, against a plain model on generated cases:** the count of overwritten samples, and which
-counter readings give a sample or are refused. A model also checks the bills, credits, findings and
-disputes that reach outside, in case a claim misstates its rule.
+counter readings give a sample or contradict each other. A model also checks the bills, credits,
+findings and disputes that reach outside, in case a claim misstates its rule.
 
 **Only tested, by examples:** reading the files (including that each row and recovered sample is put in
 its nearest slot, and the defaults), that a shift or a recovery with usable times is accepted, where a

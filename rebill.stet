@@ -40,6 +40,7 @@ pub type Sample = samples.Sample
 pub type Rate = samples.Rate
 pub type Contradiction = samples.Contradiction
 pub type Poll = counters.Poll
+pub type UselessReadings = counters.UselessReadings
 pub type Slot = slots.Slot
 pub type Period = slots.Period
 
@@ -65,8 +66,16 @@ pub fn nearest_slot(moment: Moment) -> Slot { slots.nearest(moment) }
 // When the slot starts.
 pub fn timestamp_of(slot: Slot) -> time.Timestamp { slots.timestamp_of(slot) }
 
-// The samples that these raw counter readings give, for a recovery.
-pub fn series_from_counters(polls: [Poll]) -> Series fails Contradiction { counters.recover(polls) }
+// The period of a shift or a recovery between these times, for when it's needed before the remedy.
+pub fn period_to_repair(from: time.Timestamp, to: time.Timestamp) -> Period fails InvalidPeriod {
+  disputes.period_to_repair(from, to)
+}
+
+// The samples that these raw counter readings give, for a recovery of this period.
+pub fn series_from_counters(polls: [Poll], period: Period) -> Series
+    fails Contradiction | UselessReadings {
+  counters.recover(polls, period)
+}
 
 // True if some slot of the period has a reading at both ends, 2.5 to under 7.5 minutes apart.
 pub spec fn span_a_slot(polls: [Poll], period: Period) -> Bool {

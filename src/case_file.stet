@@ -3,7 +3,8 @@ import json { Json }
 import time { Timestamp, YearMonth }
 import tzdata
 import /rebill {
-  Contract, Contradiction, Dispute, Offset, Period, Poll, Price, Rate, Remedy, Sample, Series,
+  Contract, Contradiction, Dispute, InvalidPeriod, Offset, Period, Poll, Price, Rate, Remedy,
+  Sample, Series, UselessReadings,
 }
 
 pub data Month { name: YearMonth, period: Period, invoiced: Price? }
@@ -98,8 +99,13 @@ fn dispute_from(entry: DisputeEntry) -> Dispute {
     rebill.span_a_slot(polls, result.period)
   }
 
-  remedy = remedy_from(entry) catch Contradiction(e) {
-    fail entry.invalid("has two readings for {rebill.timestamp_of(e.slot)}")
+  remedy = remedy_from(entry) catch failure {
+    fail match failure {
+      InvalidEntry(e) => e
+      Contradiction(e) => entry.invalid("has two readings for {rebill.timestamp_of(e.slot)}")
+      InvalidPeriod(e) => entry.invalid("{e}")
+      UselessReadings(e) => entry.invalid("{e}")
+    }
   }
 
   period = remedy.period_between(entry.from, entry.to) catch e { fail entry.invalid("{e}") }
@@ -117,7 +123,10 @@ fn remedy_from(entry: DisputeEntry) -> Remedy {
       :shift(Offset.of(minutes / 5) else fail entry.invalid("shifts its samples off the calendar"))
     }
     :recover_samples(found) => :recover(Series.of(found.map(sample_from)))
-    :recover_counters(polls) => :recover(rebill.series_from_counters(polls))
+    :recover_counters(polls) => {
+      period = rebill.period_to_repair(entry.from, entry.to)
+      :recover(rebill.series_from_counters(polls, period))
+    }
   }
 }
 

@@ -106,3 +106,11 @@ test "a dispute that can't be applied is refused" {
   expect refusal(`"excuse"`, "\{\"recover_samples\": [{sample} 1}, {sample} 2}]}")
     == `dispute "d" has two readings for 1970-01-01T00:05:00Z`
 }
+
+test "a recovery from counters needs usable times too" {
+  first = `{"time": "1970-01-01T00:00:00Z", "octets": 0}`
+  second = `{"time": "1970-01-01T00:05:00Z", "octets": 300}`
+  expect refusal(`"excuse"`, "\{\"recover_counters\": [{first}, {second}]}")
+    == `dispute "d" barely reaches the slot at 1970-01-01T00:10:00Z,`
+      + " so round its times to five minutes"
+}

@@ -4,6 +4,15 @@ import ./slots { Period }
 
 pub data Poll { time: Moment, octets: u64 }
 
+pub data UselessReadings {}
+
+pub UselessReadings is Shown {
+  fn text(self) -> Text {
+    "needs a counter reading at both ends of a slot of its period, "
+      + "at least 2.5 but under 7.5 minutes apart"
+  }
+}
+
 spec fn is_measured_by(sample: Sample, polls: [Poll]) -> Bool {
   any earlier in polls {
     any later in polls {
@@ -25,37 +34,78 @@ spec fn is_mean_rate(rate: Int, earlier: Poll, later: Poll) -> Bool {
 // either its rate or that the counter was reset.
 pub spec fn span_a_slot(polls: [Poll], period: Period) -> Bool {
   any earlier in polls {
-    any later in polls {
-      period.from <= slots.nearest(earlier.time) < period.to
-        and slots.nearest(later.time) == slots.nearest(earlier.time) + 1
-        and 150s <= later.time - earlier.time < 450s
-    }
+    any later in polls { are_ends_of_a_slot(earlier, later, period) }
   }
 }
 
+spec fn are_ends_of_a_slot(earlier: Poll, later: Poll, period: Period) -> Bool {
+  period.from <= slots.nearest(earlier.time) < period.to
+    and slots.nearest(later.time) == slots.nearest(earlier.time) + 1
+    and 150s <= later.time - earlier.time < 450s
+}
+
 // Takes polls in any order, and returns a sample for each slot that has one at both ends. Two
-// different polls for one slot are refused, since choosing either could change the bill.
-pub fn recover(polls: [Poll]) -> Series {
+// different polls for one slot are refused, since choosing either could change the bill. So are
+// polls that say nothing about any slot of the period, since they would just strike it out.
+pub fn recover(polls: [Poll], period: Period) -> Series {
+  claim if succeeds { span_a_slot(polls, period) }
+  claim if fails UselessReadings(_) { not span_a_slot(polls, period) }
+
   // Each sample is the mean rate between a poll at the start of its slot and one at the end, so
   // it's never made up, or taken across a reset.
   claim if succeeds {
     every sample in result.samples { is_measured_by(sample, polls) }
   }
 
-  var ordered = polls.sorted_by(poll => poll.time), recovered = List<Sample>()
+  var ordered = polls.sorted_by(poll => poll.time), recovered = List<Sample>(), is_useful = false
   ordered.dedup()
   for at in 1..ordered.size {
     invariant every sample in recovered { is_measured_by(sample, polls) }
+    invariant if is_useful { span_a_slot(polls, period) }
+    invariant every done in 1..at {
+      is_useful or not are_ends_of_a_slot(ordered[done - 1], ordered[done], period)
+    }
+
+    invariant every done in 1..at {
+      slots.nearest(ordered[done - 1].time) < slots.nearest(ordered[done].time)
+    }
 
     slot = slots.nearest(ordered[at - 1].time)
     next_slot = slots.nearest(ordered[at].time)
     if next_slot == slot { fail Contradiction { slot } }
-    if next_slot == slot + 1 and rate_between(ordered[at - 1], ordered[at]) is some(rate) {
+    if next_slot != slot + 1 or not are_one_slot_apart(ordered[at - 1], ordered[at]) { continue }
+    if period.has(slot) { is_useful = true }
+    if rate_between(ordered[at - 1], ordered[at]) is some(rate) {
       recovered.push(Sample { slot, rate })
     }
   }
 
+  proof ends_are_neighbors(ordered, period)
+  prove every poll in polls { ordered.has(poll) }
+  if not is_useful { fail UselessReadings {} }
   Series.of(recovered)
+}
+
+// If each poll is in a later slot than the last, there's no poll between the ends of a slot.
+proof fn ends_are_neighbors(polls: [Poll], period: Period) {
+  require every at in 1..polls.size {
+    slots.nearest(polls[at - 1].time) < slots.nearest(polls[at].time)
+  }
+
+  claim if span_a_slot(polls, period) {
+    any at in 1..polls.size { are_ends_of_a_slot(polls[at - 1], polls[at], period) }
+  }
+
+  prove every last in 0..polls.size {
+    every first in 0..=last {
+      slots.nearest(polls[last].time) - slots.nearest(polls[first].time) >= last - first
+    }
+  }
+}
+
+// True if the time between the polls is one slot, to the nearest slot.
+fn are_one_slot_apart(earlier: Poll, later: Poll) -> Bool {
+  150s <= later.time - earlier.time < 450s
 }
 
 // The mean rate, rounded down. It's none unless the polls are one slot apart, to the nearest slot.
@@ -65,8 +115,7 @@ fn rate_between(earlier: Poll, later: Poll) -> Rate? {
     == (later.octets < earlier.octets or not (150s <= later.time - earlier.time < 450s))
   claim if result is some(rate) { is_mean_rate(rate, earlier, later) }
 
-  elapsed = later.time - earlier.time
-  if later.octets < earlier.octets or not (150s <= elapsed < 450s) { return none }
+  if later.octets < earlier.octets or not are_one_slot_apart(earlier, later) { return none }
   bits = i128(later.octets - earlier.octets) * 8
-  Int(bits * 1_000_000 / elapsed.micros())
+  Int(bits * 1_000_000 / (later.time - earlier.time).micros())
 }

@@ -26,15 +26,21 @@ pub InvalidPeriod is Shown {
   }
 }
 
-// The period of a dispute with this remedy, which is every slot that its times touch. If they start
-// in the second half of a slot or end in the first half, that slot's sample could be wholly outside
-// them. A shift or a recovery is then refused, since it could take away a good sample.
+// The period of a dispute with this remedy, which is every slot that its times touch. Only an
+// excuse may barely reach one.
 pub fn Remedy.period_between(self, from: Timestamp, to: Timestamp) -> Period fails InvalidPeriod {
   claim if succeeds { Period.covering(from, to) == result }
   claim if self is :excuse { succeeds == (from < to) }
 
+  if self is not :excuse { return period_to_repair(from, to) }
+  Period.covering(from, to) else fail :empty
+}
+
+// The period of a shift or a recovery. If its times start in the second half of a slot or end in
+// the first half, that slot's sample could be wholly outside them. They're then refused, since they
+// could take away a good sample.
+pub fn period_to_repair(from: Timestamp, to: Timestamp) -> Period fails InvalidPeriod {
   period = Period.covering(from, to) else fail :empty
-  if self is :excuse { return period }
   if slots.nearest(from.moment()) != period.from { fail :barely_reached(period.from) }
   if slots.nearest(to.moment()) != period.to { fail :barely_reached(period.to - 1) }
   period
