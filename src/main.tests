@@ -330,3 +330,23 @@ test "a counter that went down leaves a gap, but only if that was in the period"
     expect run_months(["03"], [day_before]) == refused(useless_readings)
   })
 }
+
+test "a link with a stray space doesn't lose its sample" with scenarios {
+  link = each("a ", "", "\ta", "other ")
+  samples = month_end_csv.replace("a,2026-03-31T23:55", "{link},2026-03-31T23:55")
+  with_tool(() => {
+    expect run_months(["03"], [], samples) == refused(
+      `in the samples: link: can't be empty, or begin or end with white space, on line 4`
+    )
+  })
+}
+
+test "a row for another link is ignored" with scenarios {
+  link = each("other", "other link")
+  samples = month_end_csv.replace("a,2026-03-31T23:55", "{link},2026-03-31T23:55")
+  with_tool(() => {
+    result = run_months(["03"], [], samples)
+    expect summary_of(result) == "Total credit: 0.00\n"
+    expect result.stdout.count("  40.00\n") == 2
+  })
+}
