@@ -62,3 +62,30 @@ test "a bad row is refused after good ones, even if it's another link's" {
   rows = "a,1970-01-01T00:00:00Z,1\n{each("a", "b")},1970-01-01T00:05:00Z,-1"
   expect link_a(rows) fails csv.RecordError { column: "bps", line: 3, .. }
 }
+
+// Every cell is quoted, so that it can hold a line break.
+fn quoted_rows(rows: [List<Text>]) -> Text {
+  rows.map(row => row.map(cell => "\"{cell}\"").join(",")).join("\n")
+}
+
+test "white space around any cell is refused with its line, or loses no sample" {
+  var rows: List<List<Text>> = [
+    ["a", "1970-01-01T00:00:00Z", "1"],
+    ["a", "1970-01-01T00:05:00Z", "2"],
+  ]
+  intact = link_a(quoted_rows(rows))
+  spaces = List
+    .filled_by(0x3001, code => Char.of(u32(code)) else panic("that's a character"))
+    .filter(c => c.is_space())
+  space = each(spaces)
+  at = each(0..2)
+  column = each(0..3)
+  cell = rows[at][column]
+  rows[at][column] = each("{space}{cell}", "{cell}{space}")
+  found = link_a(quoted_rows(rows)) catch csv.RecordError(e) {
+    expect e.line == at + 2
+    return
+  }
+
+  expect found == intact
+}
