@@ -49,6 +49,8 @@ SPEC.md is a short brief. Each of these can change a price, so check the answer 
 - A sample or a counter reading belongs to the slot that starts nearest to its time.
 - A repeated sample counts once. Two different ones for the same link and slot are refused.
 - Rows for other links are checked and then ignored. A listed link with no rows at all is refused.
+- White space around a link is any of Unicode's, such as a no-break space. A zero-width space isn't
+  one of those, so a name that has one is another link's.
 - A dispute covers every slot that its period touches. A shift or a recovery is refused if it starts
   in the second half of a slot or ends in the first half, as that slot's sample could be outside it.
 - A shift has to be a multiple of five minutes. The slots that it leaves are gaps.

@@ -26,6 +26,7 @@ The command exits with 1 if a month's credit is unknown, 2 for bad input, and 3 
 
 **The samples** are CSV, with the columns `link`, `time` and `bps`. The time is the start of the five
 minutes, in RFC 3339. The rate is whole bits per second. An absent row or an empty rate is a gap.
+A row whose link is empty, or begins or ends with white space, is refused, whichever contract it's for.
 
 **The case** is JSON for one contract, as in [example/case.json](example/case.json).
 

@@ -1,10 +1,16 @@
 // Reads the recorded samples, from CSV with the columns link, time and bps.
 import csv
 import time
+import unicode
 import /rebill { Link, Rate, Sample, Series, Slot }
 
+// A row with a stray space or no name would be ignored as another link's, and its sample lost.
+type LinkName = Text
+  where not it.is_empty() and unicode.trim(it).size == it.size,
+    "can't be empty, or begin or end with white space"
+
 // An empty bps cell is a missing sample, just as an absent row is.
-data Row { link: Text, time: time.Timestamp, bps: Rate? }
+data Row { link: LinkName, time: time.Timestamp, bps: Rate? }
 
 Row is csv.Csv
 

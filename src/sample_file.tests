@@ -89,3 +89,9 @@ test "white space around any cell is refused with its line, or loses no sample" 
 
   expect found == intact
 }
+
+test "a bad link is refused with its line in the file, even if its rate is empty" {
+  link = each("", `""`, " ", "b\u{a0}")
+  rows = "a,1970-01-01T00:00:00Z,1\n\n\"b\nc\",1970-01-01T00:00:00Z,1\n{link},1970-01-01T00:05:00Z,"
+  expect link_a(rows) fails csv.RecordError { column: "link", line: 6, .. }
+}
