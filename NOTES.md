@@ -2,30 +2,7 @@
 
 ## Open questions about the spec
 
-SPEC.md is a short brief. Each of these can change a price, so check the answer against the contract.
-
-- **Do excused slots still count toward the number that's ranked?** Here they don't. Fewer slots
-  means fewer discarded, so excusing quiet hours can *raise* a bill. The credit is then negative.
-- **What if only one pooled link is excused or missing?** The whole slot is excused or missing, since
-  a sum of the other links would treat that one as zero.
-- **Which clock does a dispute go by?** A shift names its period by the wrong clock. An excuse or a
-  recovery names the true time, and applies to whatever is there after the shifts. So a sample that's
-  excused by its wrong stamp can be shifted out of the excuse, and set the bill.
-- **Is a sample excused if it's only partly in the excuse?** Here it is if the excuse touches its
-  nearest slot. So one stamped 00:13 can set the bill under an excuse that ends at 00:15, and one
-  stamped 00:09:58 is excused by one that starts at 00:14:58. Going by each sample's own stamp would
-  avoid both, but a poller that's a second early would then change what's excused.
-- **Are all the counters 64 bits wide?** That's assumed. A counter that went down is taken as reset, and
-  a wrap or a reset can't be seen if it has passed its old value by the next reading. A 32-bit counter
-  can do that above 114 Mbps, and the recovered rate is then too low.
-- **What if a shifted sample lands on one that wasn't shifted?** The shifted one wins, and the result
-  says how many samples were overwritten.
-- **Inbound, outbound or both?** A sample is one rate, in whichever direction is billed. A contract
-  that bills the higher of two directions' percentiles needs a run for each.
-- **Is a dispute upheld month by month, or once for all the months that it touches?** Each month has
-  its own verdicts. In case it's once for all, the report also names any further disputes that the
-  whole credit would then need.
-- **Which gap rules and tariffs are there?** The spec names none. README.md lists those chosen.
+None.
 
 ## Rules that must always hold
 
@@ -51,9 +28,15 @@ SPEC.md is a short brief. Each of these can change a price, so check the answer 
 - Rows for other links are checked and then ignored. A listed link with no rows at all is refused.
 - White space around a link is any of Unicode's, such as a no-break space. A zero-width space isn't
   one of those, so a name that has one is another link's.
+- Excused slots leave the count that's ranked. Fewer slots means fewer discarded, so excusing quiet
+  hours can *raise* a bill. The credit is then negative.
+- One excused or missing link makes its pool's whole slot excused or missing.
+- A sample is one rate, in whichever direction is billed. A contract that bills the higher of two
+  directions' percentiles needs a run for each.
 - A dispute covers every slot that its period touches. A shift or a recovery is refused if it starts
   in the second half of a slot or ends in the first half, as that slot's sample could be outside it.
 - A shift has to be a multiple of five minutes. The slots that it leaves are gaps.
+- A shifted sample wins over a recorded one, and the result says how many were overwritten.
 - On one link, two recoveries can't overlap, and two shifts can't move or land on the same slot.
 - Recovered samples are for one link, and have to be inside their dispute's period.
 - A rate from counters is rounded down to a whole bit per second.

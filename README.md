@@ -54,9 +54,17 @@ A row whose link is empty, or begins or ends with white space, is refused, which
 | `{"recover_samples": [{"time": …, "bps": …}]}` | These replace all of the period's samples, and any slot without one is a gap. So an empty list strikes the period out |
 | `{"recover_counters": [{"time": …, "octets": …}]}` | The same, from raw counter readings. A slot in which the counter went down is a gap |
 
+An excuse goes by slots and by the true time, after shifts. **A sample stamped 00:13 belongs to the
+slot of 00:15, so an excuse ending at 00:15 doesn't cover it.** Nor does an excuse cover a sample
+that's shifted out of its period. A recovery goes by the true time too, and a shift by the wrong clock.
+
 A slot has a counter reading at both ends if one is nearest to its start and one to its end, and
 they're at least 2.5 but under 7.5 minutes apart. Any other slot is a gap. A recovery from counters is
 refused unless some slot of its period has such a pair, which counts even if the counter went down.
+
+Counters are taken to be 64 bits wide, and one that goes down to have been reset. A wrap or a reset
+can't be seen if the counter has passed its old value by the next reading, so **a 32-bit counter can
+give too low a rate above 114 Mbps.**
 
 ## Which disputes mattered
 
@@ -151,6 +159,6 @@ counter readings give a sample or contradict each other. A model also checks the
 findings and disputes that reach outside, in case a claim misstates its rule.
 
 **Only tested, by examples:** reading the files (including that each row and recovered sample is put in
-its nearest slot, and the defaults), that a shift or a recovery with usable times is accepted, where a
-month starts and ends, which of several equivalent disputes is kept, that the command gives each month
-its own period and invoice, the report's text, and the exit codes.
+its nearest slot, which links are refused, and the defaults), that a shift or a recovery with usable
+times is accepted, where a month starts and ends, which of several equivalent disputes is kept, that
+the command gives each month its own period and invoice, the report's text, and the exit codes.

@@ -350,3 +350,16 @@ test "a row for another link is ignored" with scenarios {
     expect result.stdout.count("  40.00\n") == 2
   })
 }
+
+test "an excuse goes by slots, and by the true time after shifts" with scenarios {
+  samples = "{month_end_csv}\na,2026-03-01T00:13:00Z,100000000"
+  before = dispute_json("tests", "03-01T00:10", "03-01T00:15", `"excuse"`)
+  after = dispute_json("tests", "03-01T00:15", "03-01T00:20", `"excuse"`)
+  clock = dispute_json("clock", "03-01T00:15", "03-01T00:20", `{"shift_minutes": -5}`)
+  with_tool(() => {
+    expect summary_of(run_months(["03"], [before], samples)) == "Total credit: 0.00\n"
+    expect summary_of(run_months(["03"], [after], samples)) == "Total credit: 10.00\n"
+    expect summary_of(run_months(["03"], [before, clock], samples)) == "Total credit: 10.00\n"
+    expect summary_of(run_months(["03"], [after, clock], samples)) == "Total credit: 0.00\n"
+  })
+}
