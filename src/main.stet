@@ -63,7 +63,6 @@ fn report_on(case: Case, months: [case_file.Month]) -> Report {
   prove if reported.reaching_outside.is_empty() and reported.unheard_ids() returns [] {
     case.changes_no_price_outside(periods)
   } by {
-    prove every dispute in case.disputes { reported.dispute_ids.has(dispute.id) }
     prove every dispute in case.disputes {
       reported.months.any(month => month.rebill.has_finding_on(dispute.id))
     }

@@ -66,10 +66,6 @@ pub fn recover(polls: [Poll], period: Period) -> Series {
       is_useful or not are_ends_of_a_slot(ordered[done - 1], ordered[done], period)
     }
 
-    invariant every done in 1..at {
-      slots.nearest(ordered[done - 1].time) < slots.nearest(ordered[done].time)
-    }
-
     slot = slots.nearest(ordered[at - 1].time)
     next_slot = slots.nearest(ordered[at].time)
     if next_slot == slot { fail Contradiction { slot } }
