@@ -193,9 +193,12 @@ pub fn Case.reaching_outside(self, periods: [Period]) -> List<Text> {
 }
 
 spec fn straddles(dispute: Dispute, periods: [Period]) -> Bool {
-  (any slot: Int {
+  reaches_in = any slot: Int {
     dispute.reaches(slot) and not slots.is_outside(slot, periods)
-  }) and any slot: Int { dispute.reaches(slot) and slots.is_outside(slot, periods) }
+  }
+
+  reaches_out = any slot: Int { dispute.reaches(slot) and slots.is_outside(slot, periods) }
+  reaches_in and reaches_out
 }
 
 // The ids of the disputes to press beside `pressed`, so that every period gets its corrected price.
