@@ -20,27 +20,36 @@ None.
 8. If no dispute is listed as reaching outside my months or as touching none, my disputes change no
    other month's price.
 9. Counter readings that say nothing about any slot of their period never change my price.
+10. I'm billed for one direction in one slot. The rate never mixes one link's inbound with another's
+    outbound, and is never from a direction that's excused in that slot.
+11. A missing direction follows my gap rule. It's never taken as zero, or assumed to be the lower one.
+12. Swapping inbound and outbound in all my samples and disputes changes no price or verdict.
 
 ## Other rules that a user would notice
 
 - A sample or a counter reading belongs to the slot that starts nearest to its time.
-- A repeated sample counts once. Two different ones for the same link and slot are refused.
+- A repeated sample counts once. Two different ones for the same link, slot and direction are refused.
 - Rows for other links are checked and then ignored. A listed link with no rows at all is refused.
 - White space around a link is any of Unicode's, such as a no-break space. A zero-width space isn't
   one of those, so a name that has one is another link's.
 - Excused slots leave the count that's ranked. Fewer slots means fewer discarded, so excusing quiet
   hours can *raise* a bill. The credit is then negative.
-- One excused or missing link makes its pool's whole slot excused or missing.
-- A sample is one rate, in whichever direction is billed. A contract that bills the higher of two
-  directions' percentiles needs a run for each.
+- One excused or missing link makes its pool's whole slot excused or missing, in that direction.
+- A rate column that the contract doesn't use, such as `bps` under `directions`, isn't read or checked.
+- Under `higher_percentile`, excusing all of one direction's month leaves it with no rate, and so the
+  month has no price.
+- Under `higher_percentile`, a direction whose rate is too large for 64 bits has no rate. If only the
+  price is too large, both rows show their rates, and neither has a price.
+- Even a recovery with no samples has to name its direction, so it takes two to strike out both.
 - A dispute covers every slot that its period touches. A shift or a recovery is refused if it starts
   in the second half of a slot or ends in the first half, as that slot's sample could be outside it.
 - A shift has to be a multiple of five minutes. The slots that it leaves are gaps.
 - A shifted sample wins over a recorded one, and the result says how many were overwritten.
-- On one link, two recoveries can't overlap, and two shifts can't move or land on the same slot.
+- In one direction of one link, two recoveries can't overlap, and two shifts can't move or land on the
+  same slot.
 - Recovered samples are for one link, and have to be inside their dispute's period.
 - A rate from counters is rounded down to a whole bit per second.
-- If several slots have the billed rate, the earliest is named.
+- If several slots have the billed rate, the earliest is named. A tie between directions goes to `in`.
 - A price is rounded once, and half a cent rounds up. A rate or a price too large for 64 bits leaves
   the month without a price.
 - A month with nothing to rank has no price, not even the base fee, and so its credit is unknown.
