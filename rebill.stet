@@ -6,6 +6,7 @@ pub module
 import time
 import ./src/rebill/billing
 import ./src/rebill/counters
+import ./src/rebill/directions
 import ./src/rebill/disputes
 import ./src/rebill/findings
 import ./src/rebill/gaps
@@ -35,6 +36,7 @@ pub type Step = tariff.Step
 
 // The traffic.
 pub type Link = samples.Link
+pub type Direction = directions.Direction
 pub type Series = samples.Series
 pub type Sample = samples.Sample
 pub type Rate = samples.Rate

@@ -1,6 +1,7 @@
 // What was learned after the bill: a period, its links, and how to put it right.
 import time { Timestamp }
-import ./samples { Series }
+import ./directions { Direction }
+import ./samples { Link, Series }
 import ./slots { Period, Slot }
 
 // A number of slots later, or earlier if it's negative. A shift is by whole slots, since a part of
@@ -12,7 +13,17 @@ pub type Remedy =
   | recover(Series)  // The record is wrong, and these are the only true samples of the period.
   | shift(Offset)    // The samples stamped in the period were really taken this much later.
 
-pub data Dispute { id: Text, links: List<Text>, period: Period, remedy: Remedy }
+pub data Dispute {
+  id: Text,
+  links: List<Text>,
+  period: Period,
+  remedy: Remedy,
+  direction: Direction? = none,  // Without one, it's about all of those links' traffic.
+}
+
+pub fn Dispute.applies_to(self, link: Link) -> Bool {
+  @links.has(link.name) and (@direction is none or @direction == link.direction)
+}
 
 pub type InvalidPeriod = empty | barely_reached(Slot)
 
@@ -94,6 +105,7 @@ pub fn Dispute.conflicts_with(self, other: Dispute) -> Bool {
 
   claim result
     == (@links.any(link => other.links.has(link))
+      and (@direction is none or other.direction is none or @direction == other.direction)
       and if @remedy is :shift(_) and other.remedy is :shift(_) {
         share_a_slot or any slot: Int { @lands_on(slot) and other.lands_on(slot) }
       } else {
@@ -101,6 +113,7 @@ pub fn Dispute.conflicts_with(self, other: Dispute) -> Bool {
       })
 
   if not @links.any(link => other.links.has(link)) { return false }
+  if @direction is some(own) and other.direction is some(others) and own != others { return false }
   match @remedy {
     :excuse => false
     :recover(_) => other.remedy is :recover(_) and @period.overlaps(other.period)

@@ -1,4 +1,4 @@
-import ./fixtures { dispute_on, series_from }
+import ./fixtures { dispute_on, only, series_from }
 
 fn conflict(a: Dispute, b: Dispute) -> Bool {
   expect a.conflicts_with(b) == b.conflicts_with(a)
@@ -28,6 +28,14 @@ test "shifts conflict if they move the same slot, or land on the same one" {
   expect conflict(shift, dispute_on("a", 1, 2, :shift(9)))
   expect conflict(shift, dispute_on("a", 6, 8, :shift(-2)))
   expect not conflict(shift, dispute_on("a", 3, 5, :shift(2)))
+}
+
+test "disputes only conflict if they share a direction" {
+  both = dispute_on("a", 0, 2, each(Remedy.shift(3), :recover(series_from(0, []))))
+  direction = each(Direction.all)
+  expect conflict(only(direction, both), only(direction, both))
+  expect conflict(only(direction, both), both)
+  expect not conflict(only(:inbound, both), only(:outbound, both))
 }
 
 fn period_of(remedy: Remedy, from: Str, to: Str) -> Period {

@@ -1,5 +1,6 @@
 // Short ways to build the values that several modules' tests need.
 import ./billing { Contract }
+import ./directions { Direction }
 import ./disputes { Dispute, Remedy }
 import ./gaps { GapRule }
 import ./ranking { Percentile }
@@ -24,6 +25,8 @@ pub fn link_with(name: Str, rates: [Rate?]) -> Link {
 pub fn dispute_on(link: Str, from: Slot, to: Slot, remedy: Remedy, id: Str = "d") -> Dispute {
   Dispute { id, links: [link], period: Period { from, to }, remedy }
 }
+
+pub fn only(direction: Direction?, dispute: Dispute) -> Dispute { Dispute { ..dispute, direction } }
 
 // A contract whose price is the same number as the billed rate.
 pub fn contract_at(percentile: Percentile, gap_rule: GapRule = :skip) -> Contract {

@@ -17,6 +17,7 @@ pub type Case {
 
 spec fn is_valid_case(links: [Link], disputes: [Dispute]) -> Bool {
   links.size > 0
+    and links.all(link => link.direction is none)
     and (every at, link in links { links[..at].all(earlier => earlier.name != link.name) })
     and have_distinct_ids(disputes)
     and disputes.all(dispute => is_usable(dispute, links))
@@ -28,6 +29,7 @@ spec fn is_valid_case(links: [Link], disputes: [Dispute]) -> Bool {
 spec fn is_usable(dispute: Dispute, links: [Link]) -> Bool {
   if dispute.links.size == 0 { return false }
   if not dispute.links.all(name => links.any(link => link.name == name)) { return false }
+  if dispute.direction is not none { return false }
   :recover(recovered) = dispute.remedy else return true
   every sample in recovered.samples {
     dispute.links.size == 1 and dispute.period.from <= sample.slot < dispute.period.to
@@ -40,11 +42,13 @@ pub table Flaw    | message: Str {
   unknown_link    | "names a link that the contract doesn't bill"
   shared_recovery | "recovers the same samples for more than one link"
   stray_sample    | "recovers a sample outside its period"
+  stray_direction | "names a direction, but the contract has no `directions`"
 }
 
 pub type InvalidCase =
   | no_links
   | repeated_link(name: Text)
+  | wrong_directions(name: Text)
   | flawed_dispute(id: Text, flaw: Flaw)
   | conflict(first_id: Text, second_id: Text)
 
@@ -53,6 +57,8 @@ InvalidCase is Shown {
     match self {
       :no_links => "the contract bills no link"
       :repeated_link(name) => "link \"{name}\" is listed twice"
+      :wrong_directions(name) =>
+        "link \"{name}\" doesn't have the directions that the contract bills"
       :flawed_dispute(id, flaw) => "dispute \"{id}\" {flaw.message}"
       :conflict(first, second) => "disputes \"{first}\" and \"{second}\" correct the same slot"
     }
@@ -82,6 +88,10 @@ pub fn Case.new(contract: Contract, take links: List<Link>, take disputes: List<
     link_names.add(link.name)
   }
 
+  if links.first_where(link => link.direction is not none) is some(link) {
+    fail InvalidCase.wrong_directions(link.name)
+  }
+
   for at, dispute in disputes {
     earlier = disputes[..at]
     if flaw_in(dispute, earlier, link_names) is some(flaw) {
@@ -100,6 +110,7 @@ fn flaw_in(dispute: Dispute, earlier: [Dispute], link_names: Set<Text>) -> Flaw?
   if earlier.any(other => other.id == dispute.id) { return :repeated_id }
   if dispute.links.is_empty() { return :no_links }
   if not dispute.links.all(name => link_names.has(name)) { return :unknown_link }
+  if dispute.direction is not none { return :stray_direction }
   :recover(recovered) = dispute.remedy else return none
   if dispute.links.size > 1 and not recovered.samples.is_empty() { return :shared_recovery }
   if not recovered.samples.all(sample => dispute.period.has(sample.slot)) { return :stray_sample }

@@ -1,4 +1,4 @@
-import ./fixtures { contract_at, dispute_on, link_with, series_from }
+import ./fixtures { contract_at, dispute_on, link_with, only, series_from }
 
 const four_slots = Period { from: 0, to: 4 }
 
@@ -105,4 +105,12 @@ test "links can be struck out together, but can't share recovered samples" {
 test "disputes that conflict are refused" {
   shifts = [dispute_on("a", 0, 2, :shift(1), "fast"), dispute_on("a", 1, 3, :shift(-1), "slow")]
   expect case_with(shifts) fails :conflict("fast", "slow")
+}
+
+test "a direction is refused under a contract without directions" {
+  excuse = dispute_on("a", 0, 1, :excuse)
+  expect case_with([only(:inbound, excuse)]) fails :flawed_dispute("d", :stray_direction)
+
+  link = Link { ..link_with("a", [1]), direction: :outbound }
+  expect Case(contract_at(95), [link], []) fails :wrong_directions("a")
 }

@@ -5,7 +5,9 @@ import ./samples { Link, Series }
 import ./slots { Period }
 
 pub spec fn covers(dispute: Dispute, link: Link, slot: Int) -> Bool {
-  dispute.links.has(link.name) and dispute.period.from <= slot < dispute.period.to
+  dispute.links.has(link.name)
+    and (dispute.direction is none or dispute.direction == link.direction)
+    and dispute.period.from <= slot < dispute.period.to
 }
 
 pub spec fn excuses(dispute: Dispute, link: Link, slot: Int) -> Bool {
@@ -116,7 +118,7 @@ pub fn repaired(link: Link, disputes: [Dispute], period: Period) -> Column {
           else realigned_reading(link, disputes, period.from + at))
     }
 
-    if dispute.remedy is :recover(recovered) and dispute.links.has(link.name) {
+    if dispute.remedy is :recover(recovered) and dispute.applies_to(link) {
       part = dispute.part_landing_in(period, 0) else continue
       overwrite(edit column, period, part, :missing)
       place(edit column, period, recovered, part, 0)
@@ -130,7 +132,7 @@ pub fn repaired(link: Link, disputes: [Dispute], period: Period) -> Column {
       reading == if is_excused { :excused } else { unexcused[at] }
     }
 
-    if dispute.remedy is :excuse and dispute.links.has(link.name) {
+    if dispute.remedy is :excuse and dispute.applies_to(link) {
       overwrite(edit column, period, dispute.period, :excused)
     }
   }
@@ -144,7 +146,7 @@ pub fn overwritten_count(link: Link, disputes: [Dispute], period: Period) -> Siz
   column = unshifted(link, disputes, period)
   var count = 0
   for dispute in disputes {
-    if dispute.remedy is :shift(offset) and dispute.links.has(link.name) {
+    if dispute.remedy is :shift(offset) and dispute.applies_to(link) {
       source = dispute.part_landing_in(period, offset) else continue
       moved = link.recorded.within(source)
       count += moved.count(sample => column[sample.slot + offset - period.from] is :measured(_))
@@ -169,7 +171,7 @@ fn realigned(link: Link, disputes: [Dispute], period: Period) -> Column {
           else unshifted_reading(link, disputes, period.from + at))
     }
 
-    if dispute.remedy is :shift(offset) and dispute.links.has(link.name) {
+    if dispute.remedy is :shift(offset) and dispute.applies_to(link) {
       source = dispute.part_landing_in(period, offset) else continue
       place(edit column, period, link.recorded, source, offset)
     }
@@ -192,7 +194,7 @@ fn unshifted(link: Link, disputes: [Dispute], period: Period) -> Column {
       reading == unshifted_reading(link, disputes[..done], period.from + at)
     }
 
-    if dispute.remedy is :shift(_) and dispute.links.has(link.name) {
+    if dispute.remedy is :shift(_) and dispute.applies_to(link) {
       overwrite(edit column, period, dispute.period, :missing)
     }
   }

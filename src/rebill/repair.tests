@@ -1,5 +1,6 @@
+import ./directions { Direction }
 import ./disputes { Remedy }
-import ./fixtures { dispute_on, link_with, series_from }
+import ./fixtures { dispute_on, link_with, only, series_from }
 
 // Repairs a link that recorded 1 to 5 and then a gap. A gap shows as -, and an excused slot as x.
 fn after(disputes: [Dispute], period: Period = Period { from: 0, to: 6 }) -> Text {
@@ -57,4 +58,14 @@ test "an excuse wins over a recovery, which wins over a shift" {
   shift = dispute_on("a", 0, 5, :shift(1))
   recovery = dispute_on("a", 2, 4, :recover(series_from(2, [8, 9])))
   expect after([dispute_on("a", 3, 5, :excuse), recovery, shift]) == "- 1 8 x x 5"
+}
+
+test "a dispute changes the direction that it names, or else both" {
+  link = Link { ..link_with("a", [1, 2, 3]), direction: :outbound }
+  period = Period { from: 0, to: 3 }
+  dispute = dispute_on("a", 0, 2, each(Remedy.excuse, :shift(1), :recover(series_from(0, [9]))))
+  changed = repaired(link_with("a", [1, 2, 3]), [dispute], period)
+  expect repaired(link, [only(each(none, Direction.outbound), dispute)], period) == changed
+  expect repaired(link, [only(:inbound, dispute)], period) == repaired(link, [], period)
+  expect overwritten_count(link, [only(:inbound, dispute)], period) == 0
 }

@@ -1,4 +1,5 @@
 // A link's traffic samples, as they were recorded or recovered.
+import ./directions { Direction }
 import ./slots { Period, Slot }
 
 // Bits per second.
@@ -70,5 +71,6 @@ pub fn Series.within(self, period: Period) -> [Sample] {
   @samples[start..end]
 }
 
-// A link, and what was recorded for it when it was first billed.
-pub data Link { name: Text, recorded: Series }
+// A link, and what was recorded for it when it was first billed. A contract with `directions` takes
+// two of these with the same name, one for each direction.
+pub data Link { name: Text, recorded: Series, direction: Direction? = none }
