@@ -1,4 +1,5 @@
 // Works out one period's bill: repair, pool, fill the gaps, rank and price.
+import ./directions { Direction, DirectionRule, higher_total }
 import ./disputes { Dispute, have_no_conflict }
 import ./gaps { GapRule }
 import ./pool { Column, Total }
@@ -8,15 +9,21 @@ import ./samples { Link, Rate }
 import ./slots { Period, Slot }
 import ./tariff { Price, Tariff }
 
-// There are no defaults, since a guess at any of these would change the price unnoticed.
-pub data Contract { percentile: Percentile, gap_rule: GapRule, tariff: Tariff }
+// The first three have no defaults, since a guess at any would change the price unnoticed.
+pub data Contract {
+  percentile: Percentile,
+  gap_rule: GapRule,
+  tariff: Tariff,
+  directions: DirectionRule? = none,  // Without this, a sample is one rate and has no direction.
+}
 
 // How many of the pool's slots are of each kind.
 pub data Coverage { measured: Size, missing: Size, excused: Size }
 
 pub data Charge {
-  slot: Slot,              // The earliest slot whose total is the billed rate.
-  link_rates: List<Rate>,  // Each link's sample in that slot, in the order of the links.
+  direction: Direction? = none,  // This is none only if the contract has no `directions`.
+  slot: Slot,  // The earliest slot whose total is the billed rate.
+  link_rates: List<Rate>,  // The samples in that slot, in the order of that direction's links.
   rate: Rate,
   ranked: Size,  // This includes the stand-ins for gaps.
   discarded: Size,
@@ -30,6 +37,11 @@ pub table Unpriced | reason: Str {
 }
 
 pub type Outcome = priced(Charge) | unpriced(Unpriced)
+
+// The highest rate that's left once the busiest are discarded, and the earliest slot that has it.
+data Peak { slot: Slot, rate: Rate, ranked: Size, discarded: Size }
+
+type Rank = rated(Peak) | unrated(Unpriced)
 
 pub data Bill { coverage: Coverage, outcome: Outcome }
 
@@ -49,6 +61,25 @@ pub spec fn true_total(links: [Link], disputes: [Dispute], slot: Int) -> Total {
 
 pub spec fn true_totals(links: [Link], disputes: [Dispute], period: Period) -> [Total] {
   range_list(period.from, period.to).map(slot => true_total(links, disputes, slot))
+}
+
+spec fn links_in(links: [Link], direction: Direction?) -> [Link] {
+  links.filter(link => link.direction == direction)
+}
+
+// The totals whose rank sets the bill.
+pub spec fn billed_totals(
+  contract: Contract,
+  links: [Link],
+  disputes: [Dispute],
+  period: Period,
+) -> [Total] {
+  rule = contract.directions else return true_totals(links_in(links, none), disputes, period)
+  inbound = true_totals(links_in(links, :inbound), disputes, period)
+  outbound = true_totals(links_in(links, :outbound), disputes, period)
+  match rule {
+    :higher_sample => range_list(0, inbound.size).map(at => higher_total(inbound[at], outbound[at]))
+  }
 }
 
 // Why the contract gives these totals no price, or none if it gives one.
@@ -95,18 +126,21 @@ internal spec fn Bill.follows(self, contract: Contract, totals: [Total], period:
 }
 
 // True unless the bill is for something other than the sum of an actual sample from each link, all
-// from one slot of the period in which no link is excused.
+// from one direction and one slot of the period, in which no link is excused.
 pub spec fn Bill.is_for_real_traffic(
   self,
+  contract: Contract,
   links: [Link],
   disputes: [Dispute],
   period: Period,
 ) -> Bool {
   :priced(charge) = @outcome else return true
-  period.from <= charge.slot < period.to
+  billed = links_in(links, charge.direction)
+  (charge.direction is none) == (contract.directions is none)
+    and period.from <= charge.slot < period.to
     and charge.rate == charge.link_rates.sum()
-    and charge.link_rates.size == links.size
-    and every index, link in links {
+    and charge.link_rates.size == billed.size
+    and every index, link in billed {
       repair.is_actual_sample(link, disputes, charge.slot, charge.link_rates[index])
         and not disputes.any(dispute => repair.excuses(dispute, link, charge.slot))
     }
@@ -114,14 +148,54 @@ pub spec fn Bill.is_for_real_traffic(
 
 // The bill for a pool of links, with these disputes upheld.
 pub fn bill(contract: Contract, links: [Link], disputes: [Dispute], period: Period) -> Bill {
-  claim result.follows(contract, true_totals(links, disputes, period), period)
-  claim result.is_for_real_traffic(links, disputes, period)
+  claim result.follows(contract, billed_totals(contract, links, disputes, period), period)
+  claim result.is_for_real_traffic(contract, links, disputes, period)
 
-  columns = links.map(link => repair.repaired(link, disputes, period))
+  rule = contract.directions else {
+    traffic = traffic_in(links, none, disputes, period)
+    outcome = outcome_of(contract, rank_of(contract, traffic.totals, period), traffic, period)
+    return Bill { coverage: coverage_of(traffic.totals), outcome }
+  }
+
+  inbound = traffic_in(links, :inbound, disputes, period)
+  outbound = traffic_in(links, :outbound, disputes, period)
+  match rule {
+    :higher_sample => bill_higher_sample(contract, inbound, outbound, period)
+  }
+}
+
+// One direction of the pool, with a column for each link.
+data Traffic { direction: Direction?, columns: List<Column>, totals: List<Total> }
+
+fn traffic_in(
+  links: [Link],
+  direction: Direction?,
+  disputes: [Dispute],
+  period: Period,
+) -> Traffic {
+  columns = links.filter_map(link => if link.direction == direction {
+    repair.repaired(link, disputes, period)
+  } else {
+    none
+  })
+
   totals = pool.totals_of(columns, period.size())
-  prove every at, total in totals { total == true_total(links, disputes, period.from + at) }
-  prove totals == true_totals(links, disputes, period)
-  Bill { coverage: coverage_of(totals), outcome: outcome_of(contract, columns, totals, period) }
+  Traffic { direction, columns, totals }
+}
+
+fn bill_higher_sample(
+  contract: Contract,
+  inbound: Traffic,
+  outbound: Traffic,
+  period: Period,
+) -> Bill {
+  totals =
+    List.filled_by(period.size(), at => higher_total(inbound.totals[at], outbound.totals[at]))
+  rank = rank_of(contract, totals, period)
+  is_inbound =
+    rank is :rated(peak) and inbound.totals[peak.slot - period.from] == :measured(peak.rate)
+  outcome = outcome_of(contract, rank, if is_inbound { inbound } else { outbound }, period)
+  Bill { coverage: coverage_of(totals), outcome }
 }
 
 fn coverage_of(totals: [Total]) -> Coverage {
@@ -132,26 +206,34 @@ fn coverage_of(totals: [Total]) -> Coverage {
   }
 }
 
-fn outcome_of(contract: Contract, columns: [Column], totals: [Total], period: Period) -> Outcome {
-  proved require totals.size == period.size()
-  proved require every at, total in totals {
-    if total is :measured(sum) { pool.is_simultaneous_sum(sum, columns, at) }
-  }
-
-  claim is_outcome_for(result, contract, totals, period)
-  claim if result is :priced(charge) { cents_for(contract, totals) == charge.price.units }
-
-  rates = gaps.rates_to_rank(totals, contract.gap_rule) else return :unpriced(:has_gaps)
-  billed = ranking.highest_left(rates, contract.percentile) else return :unpriced(:no_samples)
-  rate = Rate.of(billed) else return :unpriced(:too_large)
-  price = contract.tariff.price(rate) else return :unpriced(:too_large)
+fn rank_of(contract: Contract, totals: [Total], period: Period) -> Rank {
+  rates = gaps.rates_to_rank(totals, contract.gap_rule) else return :unrated(:has_gaps)
+  billed = ranking.highest_left(rates, contract.percentile) else return :unrated(:no_samples)
+  rate = Rate.of(billed) else return :unrated(:too_large)
   at = totals.find(:measured(billed)) else panic("every ranked rate was measured")
-  :priced(Charge {
+  :rated(Peak {
     slot: period.from + at,
-    link_rates: pool.rates_at(columns, at),
     rate,
     ranked: rates.size,
     discarded: ranking.discard_count(rates.size, contract.percentile),
+  })
+}
+
+// Prices a rate that was measured in this direction.
+fn outcome_of(contract: Contract, rank: Rank, traffic: Traffic, period: Period) -> Outcome {
+  peak = match rank {
+    :rated(found) => found
+    :unrated(why) => return :unpriced(why)
+  }
+
+  price = contract.tariff.price(peak.rate) else return :unpriced(:too_large)
+  :priced(Charge {
+    direction: traffic.direction,
+    slot: peak.slot,
+    link_rates: pool.rates_at(traffic.columns, peak.slot - period.from),
+    rate: peak.rate,
+    ranked: peak.ranked,
+    discarded: peak.discarded,
     price,
   })
 }

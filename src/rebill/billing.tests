@@ -1,4 +1,4 @@
-import ./fixtures { contract_at, dispute_on, link_with }
+import ./fixtures { contract_at, contract_by, dispute_on, link_with, only, two_way }
 
 const four_slots = Period { from: 0, to: 4 }
 
@@ -47,4 +47,29 @@ test "a huge spike only stops a bill that it would set" {
   links = ["a", "b"].map(name => link_with(name, [Int.max_value(), 1, 2, 3]))
   expect bill(contract_at(75), links, [], four_slots).price() == 6
   expect bill(contract_at(100), links, [], four_slots).outcome == :unpriced(:too_large)
+}
+
+test "the higher sample is the higher of the pool's totals, and not of each link's rates" {
+  links = two_way("a", [9, 1, 1, 1], [1, 2, 1, 1]) + two_way("b", [1, 1, 1, 1], [7, 9, 1, 1])
+  expect bill(contract_by(:higher_sample, 100), links, [], four_slots).outcome == :priced(Charge {
+    direction: :outbound,
+    slot: 1,
+    link_rates: [2, 9],
+    rate: 11,
+    ranked: 4,
+    discarded: 0,
+    price: 11,
+  })
+}
+
+test "of samples that tie, the earliest slot is named, and then inbound unless it's excused" {
+  contract = contract_by(:higher_sample, 100)
+  expect bill(contract, two_way("a", [1, 5], [5, 1]), [], four_slots).outcome
+    is :priced(Charge { direction: :outbound, slot: 0, .. })
+
+  links = two_way("a", [1, 5], [1, 5])
+  expect bill(contract, links, [], four_slots).outcome
+    is :priced(Charge { direction: :inbound, slot: 1, .. })
+  expect bill(contract, links, [only(:inbound, dispute_on("a", 1, 2, :excuse))], four_slots).outcome
+    is :priced(Charge { direction: :outbound, slot: 1, .. })
 }

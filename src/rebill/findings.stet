@@ -2,7 +2,7 @@
 //
 // Disputes don't add up. Two may each win the same credit, and three may win nothing alone although
 // any two of them win it all. So it's not enough to try each alone, or to leave each out.
-import ./billing { Contract, cents_for, true_totals }
+import ./billing { Contract, billed_totals, cents_for }
 import ./disputes { Dispute, have_distinct_ids, have_no_conflict }
 import ./samples { Link }
 import ./slots { Period }
@@ -31,7 +31,7 @@ pub data Hearing { contract: Contract, links: [Link], disputes: [Dispute], perio
 
 // The contract's price in cents, if just these disputes are upheld.
 pub spec fn Hearing.cents_with(self, upheld: [Dispute]) -> Int? {
-  cents_for(@contract, true_totals(@links, upheld, @period))
+  cents_for(@contract, billed_totals(@contract, @links, upheld, @period))
 }
 
 // The same, if just those disputes are upheld whose ids pass the test.

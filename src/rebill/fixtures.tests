@@ -1,6 +1,6 @@
 // Short ways to build the values that several modules' tests need.
 import ./billing { Contract }
-import ./directions { Direction }
+import ./directions { Direction, DirectionRule }
 import ./disputes { Dispute, Remedy }
 import ./gaps { GapRule }
 import ./ranking { Percentile }
@@ -22,6 +22,14 @@ pub fn link_with(name: Str, rates: [Rate?]) -> Link {
   Link { name, recorded: series_from(0, rates) }
 }
 
+// One link, in both of its directions.
+pub fn two_way(name: Str, inbound: [Rate?], outbound: [Rate?]) -> List<Link> {
+  [
+    Link { ..link_with(name, inbound), direction: :inbound },
+    Link { ..link_with(name, outbound), direction: :outbound },
+  ]
+}
+
 pub fn dispute_on(link: Str, from: Slot, to: Slot, remedy: Remedy, id: Str = "d") -> Dispute {
   Dispute { id, links: [link], period: Period { from, to }, remedy }
 }
@@ -31,4 +39,12 @@ pub fn only(direction: Direction?, dispute: Dispute) -> Dispute { Dispute { ..di
 // A contract whose price is the same number as the billed rate.
 pub fn contract_at(percentile: Percentile, gap_rule: GapRule = :skip) -> Contract {
   Contract { percentile, gap_rule, tariff: Tariff { price_per_mbps: 1_000_000 } }
+}
+
+pub fn contract_by(
+  rule: DirectionRule,
+  percentile: Percentile,
+  gap_rule: GapRule = :skip,
+) -> Contract {
+  Contract { ..contract_at(percentile, gap_rule), directions: rule }
 }

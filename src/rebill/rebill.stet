@@ -1,5 +1,6 @@
 // Checks a case, and reopens its billing periods.
-import ./billing { Bill, Contract, true_totals }
+import ./billing { Bill, Contract, billed_totals }
+import ./directions { Direction }
 import ./disputes { Dispute, have_distinct_ids, have_no_conflict }
 import ./findings { Finding, Hearing, mattered_in, untouched_are_ignored }
 import ./repair
@@ -13,24 +14,37 @@ pub type Case {
   pub readonly links: List<Link>,
   pub readonly disputes: List<Dispute>,
 }
-  claim is_valid_case(@links, @disputes)
+  claim is_valid_case(@contract, @links, @disputes)
 
-spec fn is_valid_case(links: [Link], disputes: [Dispute]) -> Bool {
+spec fn is_valid_case(contract: Contract, links: [Link], disputes: [Dispute]) -> Bool {
   links.size > 0
-    and links.all(link => link.direction is none)
-    and (every at, link in links { links[..at].all(earlier => earlier.name != link.name) })
+    and (every at, link in links { not is_listed(links[..at], link.name, link.direction) })
+    and links.all(link => has_its_directions(link, contract, links))
     and have_distinct_ids(disputes)
-    and disputes.all(dispute => is_usable(dispute, links))
+    and disputes.all(dispute => is_usable(dispute, contract, links))
     and have_no_conflict(disputes)
 }
 
-// True if the dispute is about the contract's links, and each sample that it recovers has one
-// place.
-spec fn is_usable(dispute: Dispute, links: [Link]) -> Bool {
+spec fn is_listed(links: [Link], name: Text, direction: Direction?) -> Bool {
+  links.any(link => link.name == name and link.direction == direction)
+}
+
+// True if the link is listed in both directions, or has none if the contract has no `directions`.
+spec fn has_its_directions(link: Link, contract: Contract, links: [Link]) -> Bool {
+  if contract.directions is none { return link.direction is none }
+  link.direction is not none
+    and is_listed(links, link.name, :inbound)
+    and is_listed(links, link.name, :outbound)
+}
+
+// True if the dispute is about the contract's links and directions, and each sample that it
+// recovers has one place.
+spec fn is_usable(dispute: Dispute, contract: Contract, links: [Link]) -> Bool {
   if dispute.links.size == 0 { return false }
   if not dispute.links.all(name => links.any(link => link.name == name)) { return false }
-  if dispute.direction is not none { return false }
+  if contract.directions is none and dispute.direction is not none { return false }
   :recover(recovered) = dispute.remedy else return true
+  if contract.directions is not none and dispute.direction is none { return false }
   every sample in recovered.samples {
     dispute.links.size == 1 and dispute.period.from <= sample.slot < dispute.period.to
   }
@@ -43,6 +57,7 @@ pub table Flaw    | message: Str {
   shared_recovery | "recovers the same samples for more than one link"
   stray_sample    | "recovers a sample outside its period"
   stray_direction | "names a direction, but the contract has no `directions`"
+  no_direction    | "has to name the direction that it recovers"
 }
 
 pub type InvalidCase =
@@ -68,33 +83,41 @@ InvalidCase is Shown {
 // Refuses a case that could be read in two ways, or that has a correction which wouldn't be used.
 pub fn Case.new(contract: Contract, take links: List<Link>, take disputes: List<Dispute>) -> Case
     fails InvalidCase {
-  claim succeeds == is_valid_case(old links, old disputes)
+  claim succeeds == is_valid_case(contract, old links, old disputes)
   claim if succeeds {
     result.contract == contract and result.links == old links and result.disputes == old disputes
   }
 
   if links.is_empty() { fail InvalidCase.no_links }
-  var link_names = Set<Text>()
+  var listed = Set<(Text, Direction?)>()
   for at, link in links {
     invariant every name: Text {
-      link_names.has(name) == links[..at].any(done => done.name == name)
+      every direction: Direction? {
+        listed.has((name, direction)) == is_listed(links[..at], name, direction)
+      }
     }
 
     invariant every index in 0..at {
-      links[..index].all(earlier => earlier.name != links[index].name)
+      not is_listed(links[..index], links[index].name, links[index].direction)
     }
 
-    if link_names.has(link.name) { fail InvalidCase.repeated_link(link.name) }
-    link_names.add(link.name)
+    if listed.has((link.name, link.direction)) { fail InvalidCase.repeated_link(link.name) }
+    listed.add((link.name, link.direction))
   }
 
-  if links.first_where(link => link.direction is not none) is some(link) {
-    fail InvalidCase.wrong_directions(link.name)
+  for link in links {
+    is_complete = match link.direction {
+      none => contract.directions is none
+      some(own) => contract.directions is not none and listed.has((link.name, own.opposite()))
+    }
+
+    if not is_complete { fail InvalidCase.wrong_directions(link.name) }
   }
 
+  link_names = Set.of(links.map(link => link.name))
   for at, dispute in disputes {
     earlier = disputes[..at]
-    if flaw_in(dispute, earlier, link_names) is some(flaw) {
+    if flaw_in(dispute, contract, earlier, link_names) is some(flaw) {
       fail InvalidCase.flawed_dispute(dispute.id, flaw)
     }
 
@@ -106,12 +129,18 @@ pub fn Case.new(contract: Contract, take links: List<Link>, take disputes: List<
   Case { contract, links, disputes }
 }
 
-fn flaw_in(dispute: Dispute, earlier: [Dispute], link_names: Set<Text>) -> Flaw? {
+fn flaw_in(
+  dispute: Dispute,
+  contract: Contract,
+  earlier: [Dispute],
+  link_names: Set<Text>,
+) -> Flaw? {
   if earlier.any(other => other.id == dispute.id) { return :repeated_id }
   if dispute.links.is_empty() { return :no_links }
   if not dispute.links.all(name => link_names.has(name)) { return :unknown_link }
-  if dispute.direction is not none { return :stray_direction }
+  if contract.directions is none and dispute.direction is not none { return :stray_direction }
   :recover(recovered) = dispute.remedy else return none
+  if contract.directions is not none and dispute.direction is none { return :no_direction }
   if dispute.links.size > 1 and not recovered.samples.is_empty() { return :shared_recovery }
   if not recovered.samples.all(sample => dispute.period.has(sample.slot)) { return :stray_sample }
   none
@@ -140,12 +169,16 @@ pub fn Case.reopen(self, period: Period, invoiced: Price? = none) -> Rebill {
   spec whole = @hearing_of(period)
 
   // Each bill follows the contract, for the samples as recorded and with every dispute upheld.
-  claim result.original.follows(@contract, true_totals(@links, [], period), period)
-  claim result.corrected.follows(@contract, true_totals(@links, @disputes, period), period)
+  claim result.original.follows(@contract, billed_totals(@contract, @links, [], period), period)
+  claim result.corrected.follows(
+    @contract,
+    billed_totals(@contract, @links, @disputes, period),
+    period,
+  )
 
   // Neither is for traffic that was made up, and no sample that's disputed sets the corrected one.
-  claim result.original.is_for_real_traffic(@links, [], period)
-  claim result.corrected.is_for_real_traffic(@links, @disputes, period)
+  claim result.original.is_for_real_traffic(@contract, @links, [], period)
+  claim result.corrected.is_for_real_traffic(@contract, @links, @disputes, period)
 
   claim result.invoiced == invoiced
   claim if (invoiced else result.original.price()) is some(before)

@@ -1,4 +1,5 @@
-import ./fixtures { contract_at, dispute_on, link_with, only, series_from }
+import ./directions { DirectionRule }
+import ./fixtures { contract_at, contract_by, dispute_on, link_with, only, series_from, two_way }
 
 const four_slots = Period { from: 0, to: 4 }
 
@@ -113,4 +114,22 @@ test "a direction is refused under a contract without directions" {
 
   link = Link { ..link_with("a", [1]), direction: :outbound }
   expect Case(contract_at(95), [link], []) fails :wrong_directions("a")
+}
+
+test "a contract with directions takes each link once in each" {
+  contract = contract_by(each(DirectionRule.all), 95)
+  links = two_way("a", [1], [2]) + two_way("b", [3], [4])
+  expect Case(contract, links, []) succeeds
+  expect Case(contract, links[..3], []) fails :wrong_directions("b")
+  expect Case(contract, links[1..], []) fails :wrong_directions("a")
+  expect Case(contract, links + [link_with("a", [1])], []) fails :wrong_directions("a")
+  expect Case(contract, links + [links[1]], []) fails :repeated_link("a")
+}
+
+test "under a contract with directions, even an empty recovery has to name one" {
+  contract = contract_by(each(DirectionRule.all), 95)
+  links = two_way("a", [1], [2])
+  struck = dispute_on("a", 0, 1, :recover(series_from(0, [])))
+  expect Case(contract, links, [struck]) fails :flawed_dispute("d", :no_direction)
+  expect Case(contract, links, [only(:outbound, struck)]) succeeds
 }
