@@ -60,6 +60,9 @@ pub type Coverage = billing.Coverage
 pub type Outcome = billing.Outcome
 pub type Charge = billing.Charge
 pub type Unpriced = billing.Unpriced
+pub type Ranking = billing.Ranking
+pub type Rank = billing.Rank
+pub type Peak = billing.Peak
 pub type Finding = findings.Finding
 pub type Verdict = findings.Verdict
 

@@ -39,11 +39,16 @@ pub table Unpriced | reason: Str {
 pub type Outcome = priced(Charge) | unpriced(Unpriced)
 
 // The highest rate that's left once the busiest are discarded, and the earliest slot that has it.
-data Peak { slot: Slot, rate: Rate, ranked: Size, discarded: Size }
+pub data Peak { slot: Slot, rate: Rate, ranked: Size, discarded: Size }
 
-type Rank = rated(Peak) | unrated(Unpriced)
+pub type Rank = rated(Peak) | unrated(Unpriced)
 
-pub data Bill { coverage: Coverage, outcome: Outcome }
+// One direction, ranked by itself.
+pub data Ranking { direction: Direction, coverage: Coverage, rank: Rank }
+
+// Under `higher_percentile`, `rankings` has inbound and then outbound, and the coverage is that of
+// the direction which decided the outcome. Otherwise there are no rankings.
+pub data Bill { coverage: Coverage, outcome: Outcome, rankings: List<Ranking> = [] }
 
 pub fn Bill.price(self) -> Price? {
   if @outcome is :priced(charge) { charge.price } else { none }
@@ -78,8 +83,27 @@ pub spec fn billed_totals(
   inbound = true_totals(links_in(links, :inbound), disputes, period)
   outbound = true_totals(links_in(links, :outbound), disputes, period)
   match rule {
+    :higher_percentile => {
+      rate_in = rate_for(contract, inbound) else return inbound
+      rate_out = rate_for(contract, outbound) else return outbound
+      if rate_in >= rate_out { inbound } else { outbound }
+    }
     :higher_sample => range_list(0, inbound.size).map(at => higher_total(inbound[at], outbound[at]))
   }
+}
+
+// Why the contract gives these totals no rate, or none if it gives one.
+spec fn why_unrated(contract: Contract, totals: [Total]) -> Unpriced? {
+  if contract.gap_rule is :refuse and totals.has(:missing) { return :has_gaps }
+  rates = gaps.ranked_rates(totals, contract.gap_rule, totals.size)
+  rate = ranking.rate_at_rank(rates, contract.percentile) else return :no_samples
+  if rate > Int.max_value() { :too_large } else { none }
+}
+
+spec fn rate_for(contract: Contract, totals: [Total]) -> i128? {
+  if why_unrated(contract, totals) is not none { return none }
+  rates = gaps.ranked_rates(totals, contract.gap_rule, totals.size)
+  ranking.rate_at_rank(rates, contract.percentile)
 }
 
 // Why the contract gives these totals no price, or none if it gives one.
@@ -160,6 +184,7 @@ pub fn bill(contract: Contract, links: [Link], disputes: [Dispute], period: Peri
   inbound = traffic_in(links, :inbound, disputes, period)
   outbound = traffic_in(links, :outbound, disputes, period)
   match rule {
+    :higher_percentile => bill_higher_percentile(contract, inbound, outbound, period)
     :higher_sample => bill_higher_sample(contract, inbound, outbound, period)
   }
 }
@@ -181,6 +206,44 @@ fn traffic_in(
 
   totals = pool.totals_of(columns, period.size())
   Traffic { direction, columns, totals }
+}
+
+fn bill_higher_percentile(
+  contract: Contract,
+  inbound: Traffic,
+  outbound: Traffic,
+  period: Period,
+) -> Bill {
+  ranking_in = ranking_of(contract, :inbound, inbound.totals, period)
+  ranking_out = ranking_of(contract, :outbound, outbound.totals, period)
+  is_inbound = inbound_decides(ranking_in.rank, ranking_out.rank)
+  decider = if is_inbound { ranking_in } else { ranking_out }
+  Bill {
+    coverage: decider.coverage,
+    outcome: outcome_of(
+      contract,
+      decider.rank,
+      if is_inbound { inbound } else { outbound },
+      period,
+    ),
+    rankings: [ranking_in, ranking_out],
+  }
+}
+
+// A direction with no rate could have been the higher one, so it decides that there's no price.
+fn inbound_decides(inbound: Rank, outbound: Rank) -> Bool {
+  :rated(peak_in) = inbound else return true
+  :rated(peak_out) = outbound else return false
+  peak_in.rate >= peak_out.rate
+}
+
+fn ranking_of(
+  contract: Contract,
+  direction: Direction,
+  totals: [Total],
+  period: Period,
+) -> Ranking {
+  Ranking { direction, coverage: coverage_of(totals), rank: rank_of(contract, totals, period) }
 }
 
 fn bill_higher_sample(

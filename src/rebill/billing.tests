@@ -73,3 +73,55 @@ test "of samples that tie, the earliest slot is named, and then inbound unless i
   expect bill(contract, links, [only(:inbound, dispute_on("a", 1, 2, :excuse))], four_slots).outcome
     is :priced(Charge { direction: :outbound, slot: 1, .. })
 }
+
+test "under the higher percentile, each direction has its own gaps, excuses and discards" {
+  links = two_way("a", [9, 8, 3, 2], [none, 1, 99, 4])
+  excuse = only(:outbound, dispute_on("a", 2, 3, :excuse))
+  found = bill(contract_by(:higher_percentile, 50), links, [excuse], four_slots)
+  expect found.outcome is :priced(Charge { direction: :inbound, link_rates: [3], price: 3, .. })
+  expect found.rankings == [
+    Ranking {
+      direction: :inbound,
+      coverage: Coverage { measured: 4, missing: 0, excused: 0 },
+      rank: :rated(Peak { slot: 2, rate: 3, ranked: 4, discarded: 2 }),
+    },
+    Ranking {
+      direction: :outbound,
+      coverage: Coverage { measured: 2, missing: 1, excused: 1 },
+      rank: :rated(Peak { slot: 1, rate: 1, ranked: 2, discarded: 1 }),
+    },
+  ]
+}
+
+test "percentiles that tie go to inbound, even if its slot is later" {
+  expect bill(
+    contract_by(:higher_percentile, 100),
+    two_way("a", [1, 5], [5, 1]),
+    [],
+    four_slots,
+  ).outcome is :priced(Charge { direction: :inbound, slot: 1, .. })
+}
+
+test "the first direction with no rate gives the reason for no price" {
+  contract = contract_by(:higher_percentile, 100, :refuse)
+  links = two_way("a", [1, none, 3, 4], [1, 2, none, 4])
+  excuse = dispute_on("a", 0, 4, :excuse)
+  expect bill(contract, links, [only(:inbound, excuse)], four_slots).outcome
+    == :unpriced(:no_samples)
+  expect bill(contract, links, [only(:outbound, excuse)], four_slots).outcome
+    == :unpriced(:has_gaps)
+}
+
+test "a direction whose rate is too large has none, but one whose price is too large keeps it" {
+  contract = contract_by(:higher_percentile, 100)
+  huge = two_way("a", [Int.max_value()], [2])
+  too_wide = bill(contract, huge + two_way("b", [1], [none]), [], four_slots)
+  expect too_wide.outcome == :unpriced(:too_large)
+  expect too_wide.rankings.map(found => found.rank) == [:unrated(:too_large), :unrated(:no_samples)]
+
+  too_dear = bill(contract, huge, [], four_slots)
+  expect too_dear.outcome == :unpriced(:too_large)
+  expect too_dear.rankings.all(found => found.rank is :rated(_))
+  expect bill(contract, huge + two_way("b", [0], [none]), [], four_slots).outcome
+    == :unpriced(:no_samples)
+}

@@ -13,7 +13,8 @@ pub fn Direction.opposite(self) -> Direction {
 }
 
 pub type DirectionRule =
-  | higher_sample  // Each slot counts as the higher of its two totals, and those are ranked.
+  | higher_percentile  // Each direction is ranked by itself, and the higher rate is billed.
+  | higher_sample      // Each slot counts as the higher of its two totals, and those are ranked.
 
 // What a slot counts as under `higher_sample`.
 pub fn higher_total(inbound: Total, outbound: Total) -> Total {
