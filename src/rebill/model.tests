@@ -1,7 +1,8 @@
 // Compares the library with a slow, plain model, on small pools with many overlapping disputes. The
 // model is written from SPEC.md and NOTES.md, and uses the library's types but none of its code.
 import random
-import ./billing { Bill, Contract }
+import ./billing { Bill, Contract, Coverage }
+import ./directions { Direction, DirectionRule }
 import ./disputes { Dispute, Remedy }
 import ./fixtures { series_from }
 import ./gaps { GapRule }
@@ -20,6 +21,7 @@ fn rate_of(series: Series, slot: Int) -> Int? {
 }
 
 fn covers(dispute: Dispute, link: Link, slot: Int) -> Bool {
+  if dispute.direction is some(named) and link.direction != named { return false }
   dispute.links.has(link.name) and dispute.period.from <= slot < dispute.period.to
 }
 
@@ -52,21 +54,67 @@ fn is_overwritten(link: Link, disputes: [Dispute], slot: Int) -> Bool {
     )
 }
 
-// The pool's total for each slot that isn't excused, with none for a gap.
-fn model_totals(links: [Link], disputes: [Dispute]) -> List<Int?> {
-  excuses = disputes.filter(dispute => dispute.remedy is :excuse)
+fn links_in(case: Case, direction: Direction?) -> List<Link> {
+  case.links.filter(link => link.direction == direction)
+}
+
+fn is_excused(links: [Link], disputes: [Dispute], slot: Int) -> Bool {
+  disputes.any(
+    dispute => dispute.remedy is :excuse and links.any(link => covers(dispute, link, slot))
+  )
+}
+
+fn pooled_rate(links: [Link], disputes: [Dispute], slot: Int) -> Int? {
+  rates = links.filter_map(link => true_rate(link, disputes, slot))
+  if rates.size == links.size { rates.sum() } else { none }
+}
+
+// The highest total of these directions for each slot that isn't excused in all of them, with none
+// for a gap.
+fn model_totals(case: Case, directions: [Direction?], disputes: [Dispute]) -> List<Int?> {
+  pools = directions.map(direction => links_in(case, direction))
   var totals = List<Int?>()
   for slot in month.from..month.to {
-    if excuses.any(excuse => links.any(link => covers(excuse, link, slot))) { continue }
-    rates = links.filter_map(link => true_rate(link, disputes, slot))
-    totals.push(if rates.size == links.size { rates.sum() } else { none })
+    counted = pools.filter(links => not is_excused(links, disputes, slot))
+    if counted.is_empty() { continue }
+    rates = counted.filter_map(links => pooled_rate(links, disputes, slot))
+    totals.push(if rates.size == counted.size { rates.max() } else { none })
   }
 
   totals
 }
 
+// The directions that are ranked together, for each ranking that the contract makes.
+fn ranked_together(case: Case) -> List<List<Direction?>> {
+  match case.contract.directions {
+    none => [[none]]
+    some(:higher_percentile) => [[:inbound], [:outbound]]
+    some(:higher_sample) => [[:inbound, :outbound]]
+  }
+}
+
 fn model_rate(case: Case, disputes: [Dispute]) -> Int? {
-  totals = model_totals(case.links, disputes)
+  rates = ranked_together(case).map(group => ranked_rate(case, model_totals(case, group, disputes)))
+  if rates.has(none) { none } else { rates.filter_map(rate => rate).max() }
+}
+
+// The direction and the slot that set the corrected bill.
+fn model_setter(case: Case) -> (Direction?, Int)? {
+  rate = try model_rate(case, case.disputes)
+  group = try ranked_together(case)
+    .first_where(group => ranked_rate(case, model_totals(case, group, case.disputes)) == rate)
+  for slot in month.from..month.to {
+    counted =
+      group.filter(direction => not is_excused(links_in(case, direction), case.disputes, slot))
+    rates = counted.map(direction => pooled_rate(links_in(case, direction), case.disputes, slot))
+    if rates.has(none) or rates.filter_map(total => total).max() != rate { continue }
+    return (counted[try rates.find(rate)], slot)
+  }
+
+  none
+}
+
+fn ranked_rate(case: Case, totals: [Int?]) -> Int? {
   measured = totals.filter_map(total => total)
   var ranked = copy measured
   for at, total in totals {
@@ -124,15 +172,24 @@ fn draw_dispute(edit rng: random.Rng, id: Str, names: [Text]) -> Dispute {
   Dispute { id, links, period: Period { from, to }, remedy }
 }
 
-fn draw_case(seed: u32) -> Case {
+const rules: List<DirectionRule?> = [none, :higher_percentile, :higher_sample]
+
+fn draw_case(seed: u32, rule: DirectionRule?) -> Case {
+  directions: List<Direction?> = if rule is none { [none] } else { [:inbound, :outbound] }
   var rng = random.new(seed), links = List<Link>(), disputes = List<Dispute>()
   names = List.filled_by(1 + rng.below(3), at => "link {at}")
   for name in names {
-    links.push(Link { name, recorded: draw_series(edit rng, 0, slot_count) })
+    for direction in directions {
+      links.push(Link { name, recorded: draw_series(edit rng, 0, slot_count), direction })
+    }
   }
 
   for number in 0..rng.below(8) {
-    dispute = draw_dispute(edit rng, "dispute {number}", names)
+    var dispute = draw_dispute(edit rng, "dispute {number}", names)
+    if rule is not none and (dispute.remedy is :recover(_) or rng.below(3) > 0) {
+      dispute.direction = directions[rng.below(2)]
+    }
+
     if not disputes.any(other => other.conflicts_with(dispute)) { disputes.push(dispute) }
   }
 
@@ -145,7 +202,7 @@ fn draw_case(seed: u32) -> Case {
 
   percentile = Percent.units(25_000 * (1 + rng.below(40)))
   gap_rule = GapRule.all[rng.below(GapRule.all.size)]
-  Case(Contract { percentile, gap_rule, tariff }, links, disputes)
+  Case(Contract { percentile, gap_rule, tariff, directions: rule }, links, disputes)
 }
 
 fn billed_rate(bill: Bill) -> Int? {
@@ -153,15 +210,23 @@ fn billed_rate(bill: Bill) -> Int? {
 }
 
 test "bills and credits match the model" (seed: u32) {
-  case = draw_case(seed)
+  case = draw_case(seed, each(rules))
   result = case.reopen(month)
   expect billed_rate(result.original) == model_rate(case, [])
   expect billed_rate(result.corrected) == model_rate(case, case.disputes)
 
-  totals = model_totals(case.links, case.disputes)
-  expect result.corrected.coverage.measured == totals.count(total => total is not none)
-  expect result.corrected.coverage.missing == totals.count(total => total is none)
-  expect result.corrected.coverage.excused == 12 - totals.size
+  coverages: List<Coverage> = if case.contract.directions is some(:higher_percentile) {
+    result.corrected.rankings.map(ranking => ranking.coverage)
+  } else {
+    [result.corrected.coverage]
+  }
+
+  for at, group in ranked_together(case) {
+    totals = model_totals(case, group, case.disputes)
+    expect coverages[at].measured == totals.count(total => total is not none)
+    expect coverages[at].missing == totals.count(total => total is none)
+    expect coverages[at].excused == 12 - totals.size
+  }
 
   if model_cents(case, []) is some(before) and model_cents(case, case.disputes) is some(after) {
     expect result.credit?.units == before - after
@@ -170,8 +235,46 @@ test "bills and credits match the model" (seed: u32) {
   }
 }
 
+test "the direction, the slot and the samples that set a bill match the model" (seed: u32) {
+  case = draw_case(seed, each(rules))
+  outcome = case.reopen(month).corrected.outcome
+  (direction, slot) = model_setter(case) else {
+    expect outcome is :unpriced(_)
+    return
+  }
+
+  link_rates = links_in(case, direction).filter_map(link => true_rate(link, case.disputes, slot))
+  expect outcome is :priced(charge)
+    and charge.direction == direction
+    and charge.slot == slot
+    and charge.link_rates == link_rates
+}
+
+test "each direction's own rate matches the model" (seed: u32) {
+  case = draw_case(seed, :higher_percentile)
+  rankings = case.reopen(month).corrected.rankings
+  expect rankings.map(ranking => ranking.direction) == [:inbound, :outbound]
+  for ranking in rankings {
+    rate: Int? = if ranking.rank is :rated(peak) { peak.rate } else { none }
+    expect rate == ranked_rate(case, model_totals(case, [ranking.direction], case.disputes))
+  }
+}
+
+test "swapping the directions changes no price or verdict" (seed: u32) {
+  case = draw_case(seed, each(DirectionRule.all))
+  links = case.links.map(link => Link { ..link, direction: link.direction?.opposite() })
+  disputes =
+    case.disputes.map(dispute => Dispute { ..dispute, direction: dispute.direction?.opposite() })
+  result = case.reopen(month)
+  swapped = Case(case.contract, links, disputes).reopen(month)
+  expect swapped.original.price() == result.original.price()
+  expect swapped.corrected.price() == result.corrected.price()
+  expect swapped.findings.map(found => (found.verdict, found.price_alone, found.price_without))
+    == result.findings.map(found => (found.verdict, found.price_alone, found.price_without))
+}
+
 test "the count of overwritten samples matches the model" (seed: u32) {
-  case = draw_case(seed)
+  case = draw_case(seed, each(rules))
   var count = 0
   for slot in month.from..month.to {
     count += case.links.count(link => is_overwritten(link, case.disputes, slot))
@@ -181,7 +284,7 @@ test "the count of overwritten samples matches the model" (seed: u32) {
 }
 
 test "findings match the model" (seed: u32) {
-  case = draw_case(seed)
+  case = draw_case(seed, each(rules))
   findings = case.reopen(month).findings
   original = model_cents(case, [])
   corrected = model_cents(case, case.disputes)
@@ -213,7 +316,7 @@ test "findings match the model" (seed: u32) {
 }
 
 test "any disputes can be added to until they win every period's price" (seed: u32, chosen: u8) {
-  case = draw_case(seed)
+  case = draw_case(seed, each(rules))
   periods = [Period { from: 0, to: 4 }, month, Period { from: 16, to: slot_count }]
   var ids = List<Text>()
   for at, dispute in case.disputes {
@@ -242,7 +345,7 @@ fn reached_slots(dispute: Dispute) -> List<Int> {
 }
 
 test "the disputes that reach outside some periods match the model" (seed: u32, layout: u32) {
-  case = draw_case(seed)
+  case = draw_case(seed, each(rules))
   var rng = random.new(layout), periods = List<Period>()
   for _ in 0..rng.below(5) {
     from = rng.below(slot_count)
@@ -259,7 +362,7 @@ test "the disputes that reach outside some periods match the model" (seed: u32, 
 }
 
 test "the order of links and disputes doesn't change the bill" (seed: u32, order: u32) {
-  case = draw_case(seed)
+  case = draw_case(seed, each(rules))
   var rng = random.new(order), links = copy case.links, disputes = copy case.disputes
   rng.shuffle(edit links)
   rng.shuffle(edit disputes)
@@ -268,9 +371,12 @@ test "the order of links and disputes doesn't change the bill" (seed: u32, order
 }
 
 test "the generated cases reach every verdict" {
+  rule = each(rules)
   var seen = Set<Text>()
   for seed in 0..300 {
-    for finding in draw_case(u32(seed)).reopen(month).findings { seen.add(finding.verdict.name) }
+    for finding in draw_case(u32(seed), rule).reopen(month).findings {
+      seen.add(finding.verdict.name)
+    }
   }
 
   expect seen.size == 5
