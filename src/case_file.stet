@@ -3,8 +3,8 @@ import json { Json }
 import time { Timestamp, YearMonth }
 import tzdata
 import /rebill {
-  Contract, Contradiction, Dispute, InvalidPeriod, Offset, Period, Poll, Price, Rate, Remedy,
-  Sample, Series, UselessReadings,
+  Contract, Contradiction, Direction, Dispute, InvalidPeriod, Offset, Period, Poll, Price, Rate,
+  Remedy, Sample, Series, UselessReadings,
 }
 
 pub data Month { name: YearMonth, period: Period, invoiced: Price? }
@@ -38,6 +38,7 @@ data DisputeEntry {
   from: Timestamp,
   to: Timestamp,
   remedy: RemedyEntry,
+  direction: Direction?,
 }
 
 data SampleEntry { time: Timestamp, bps: Rate }
@@ -109,7 +110,7 @@ fn dispute_from(entry: DisputeEntry) -> Dispute {
   }
 
   period = remedy.period_between(entry.from, entry.to) catch e { fail entry.invalid("{e}") }
-  Dispute { id: entry.id, links: entry.links, period, remedy }
+  Dispute { id: entry.id, links: entry.links, period, remedy, direction: entry.direction }
 }
 
 fn remedy_from(entry: DisputeEntry) -> Remedy {

@@ -114,3 +114,25 @@ test "a recovery from counters needs usable times too" {
     == `dispute "d" barely reaches the slot at 1970-01-01T00:10:00Z,`
       + " so round its times to five minutes"
 }
+
+test "the directions of a contract and of a dispute are read, and are optional" {
+  expect parse(valid).contract.directions is none
+  expect parse(valid).disputes[0].direction is none
+
+  rule = each(rebill.DirectionRule.all)
+  direction = each(Direction.all)
+  file = parse(
+    valid
+      .replace("95", "95, \"directions\": \"{rule.name}\"")
+      .replace(`"excuse"`, "\"excuse\", \"direction\": \"{direction.label}\"")
+  )
+  expect file.contract.directions == rule
+  expect file.disputes[0].direction == direction
+}
+
+test "an unknown value of either is refused" {
+  expect refusal("95", `95, "directions": "sum"`)
+    == `"contract.directions": must be higher_percentile or higher_sample`
+  expect refusal(`"excuse"`, "\"excuse\", \"direction\": \"{each("both", "inbound", "IN", "")}\"")
+    == `"disputes[0].direction": must be in or out`
+}

@@ -3,7 +3,7 @@ import cli
 import io
 import system
 import ./case_file
-import /rebill { Case }
+import /rebill { Case, Link }
 import ./report { MonthResult, Report }
 import ./sample_file
 
@@ -24,15 +24,18 @@ fn reopen_months(options: Options) -> Report {
   file = case_file.parse(case_text) catch e { fail BadInput { message: "in the case: {e}" } }
 
   sample_text = read_file(options.samples)
-  links = sample_file.parse(sample_text, file.link_names) catch e {
-    fail BadInput { message: "in the samples: {e}" }
-  }
+  links = links_for(file, sample_text) catch e { fail BadInput { message: "in the samples: {e}" } }
 
   case = Case(file.contract, links, file.disputes) catch e {
     fail BadInput { message: "in the case: {e}" }
   }
 
   report_on(case, file.months)
+}
+
+fn links_for(file: case_file.CaseFile, sample_text: Str) -> List<Link> {
+  if file.contract.directions is none { return sample_file.parse(sample_text, file.link_names) }
+  sample_file.parse_two_way(sample_text, file.link_names)
 }
 
 fn report_on(case: Case, months: [case_file.Month]) -> Report {

@@ -1,8 +1,9 @@
-// Reads the recorded samples, from CSV with the columns link, time and bps.
+// Reads the recorded samples, from CSV with the columns link, time, and bps or else in_bps and
+// out_bps.
 import csv
 import time
 import unicode
-import /rebill { Link, Rate, Sample, Series, Slot }
+import /rebill { Direction, Link, Rate, Sample, Series, Slot }
 
 // A row with a stray space or no name would be ignored as another link's, and its sample lost.
 type LinkName = Text
@@ -14,13 +15,24 @@ data Row { link: LinkName, time: time.Timestamp, bps: Rate? }
 
 Row is csv.Csv
 
-pub type InvalidSamples = absent_link(name: Text) | contradiction(name: Text, slot: Slot)
+data TwoWayRow { link: LinkName, time: time.Timestamp, in_bps: Rate?, out_bps: Rate? }
+
+TwoWayRow is csv.Csv
+
+data TwoWaySamples { inbound: List<Sample> = [], outbound: List<Sample> = [] }
+
+pub type InvalidSamples =
+  | absent_link(name: Text)
+  | contradiction(name: Text, slot: Slot, direction: Direction?)
 
 InvalidSamples is Shown {
   fn text(self) -> Text {
     match self {
       :absent_link(name) => "link \"{name}\" has no rows"
-      :contradiction(name, slot) => "link \"{name}\" has two rates for {rebill.timestamp_of(slot)}"
+      :contradiction(name, slot, direction) => {
+        rates = if direction is some(known) { "{known.name} rates" } else { "rates" }
+        "link \"{name}\" has two {rates} for {rebill.timestamp_of(slot)}"
+      }
     }
   }
 }
@@ -39,7 +51,35 @@ pub fn parse(text: Str, names: [Text]) -> List<Link> {
   names.map(name => {
     // This is most likely a misspelled name, which would otherwise make every slot a gap.
     found = by_link.get(name) else fail InvalidSamples.absent_link(name)
-    recorded = Series.of(found) catch e { fail InvalidSamples.contradiction(name, e.slot) }
-    Link { name, recorded }
+    link_from(name, none, found)
   })
+}
+
+// The same for a contract with `directions`, so each link comes twice: inbound and then outbound.
+pub fn parse_two_way(text: Str, names: [Text]) -> List<Link> {
+  var by_link = Map<Text, TwoWaySamples>(), reader = csv.named_reader(text, ',')
+  while reader.next() {
+    row = reader.decode<TwoWayRow>()
+    edit recorded = by_link.get_or_insert(row.link, TwoWaySamples {})
+    slot = rebill.nearest_slot(row.time.moment())
+    if row.in_bps is some(rate) { recorded.inbound.push(Sample { slot, rate }) }
+    if row.out_bps is some(rate) { recorded.outbound.push(Sample { slot, rate }) }
+  }
+
+  var links = List<Link>()
+  for name in names {
+    found = by_link.get(name) else fail InvalidSamples.absent_link(name)
+    links.push(link_from(name, :inbound, found.inbound))
+    links.push(link_from(name, :outbound, found.outbound))
+  }
+
+  links
+}
+
+fn link_from(name: Str, direction: Direction?, samples: [Sample]) -> Link {
+  recorded = Series.of(samples) catch e {
+    fail InvalidSamples.contradiction(name, e.slot, direction)
+  }
+
+  Link { name, recorded, direction }
 }

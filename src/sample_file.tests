@@ -1,3 +1,5 @@
+import ./rebill/fixtures { two_way }
+
 fn link_a(rows: Str) -> List<Sample> { parse("link,time,bps\n{rows}", ["a"])[0].recorded.samples }
 
 test "an empty cell is a gap, and a zero is a sample" {
@@ -34,7 +36,7 @@ test "a link needs rows, and they have to agree" {
   expect link_a("b,1970-01-01T00:00:00Z,1") fails InvalidSamples.absent_link("a")
   expect link_a(
     "a,1970-01-01T00:00:00Z,1\na,1970-01-01T00:01:00Z,2"
-  ) fails InvalidSamples.contradiction("a", 0)
+  ) fails InvalidSamples.contradiction("a", 0, none)
 }
 
 test "a row goes to the slot that starts nearest to its time" {
@@ -94,4 +96,55 @@ test "a bad link is refused with its line in the file, even if its rate is empty
   link = each("", `""`, " ", "b\u{a0}")
   rows = "a,1970-01-01T00:00:00Z,1\n\n\"b\nc\",1970-01-01T00:00:00Z,1\n{link},1970-01-01T00:05:00Z,"
   expect link_a(rows) fails csv.RecordError { column: "link", line: 6, .. }
+}
+
+fn two_way_a(rows: Str) -> List<Link> { parse_two_way("link,time,in_bps,out_bps\n{rows}", ["a"]) }
+
+test "an empty cell is a gap in its own direction, which another row may fill" {
+  rows = """
+    a,1970-01-01T00:00:00Z,1,
+    a,1970-01-01T00:04:58Z,,0
+    b,1970-01-01T00:05:00Z,99,99
+    a,1970-01-01T00:10:00Z,3,
+    a,1970-01-01T00:10:02Z,,4
+    a,1970-01-01T00:10:00Z,3,4
+    """
+  expect two_way_a(rows) == two_way("a", [1, none, 3], [none, 0, 4])
+}
+
+test "both directions of each link come back in the order asked for, and bps is ignored" {
+  text = """
+    out_bps,bps,in_bps,link,time
+    2,junk,1,a,1970-01-01T00:00:00Z
+    4,junk,3,b,1970-01-01T00:00:00Z
+    """
+  expect parse_two_way(text, ["b", "a"]) == two_way("b", [3], [4]) + two_way("a", [1], [2])
+  expect parse_two_way(text, ["a", "c"]) fails InvalidSamples.absent_link("c")
+}
+
+test "rows have to agree in each direction" {
+  first = "a,1970-01-01T00:00:00Z,1,2\na,1970-01-01T00:01:00Z"
+  expect two_way_a("{first},9,2") fails InvalidSamples.contradiction("a", 0, some(:inbound))
+  expect two_way_a("{first},1,9") fails InvalidSamples.contradiction("a", 0, some(:outbound))
+}
+
+test "a row with two rates is checked as any other is, even if it's another link's" {
+  start = "{each("a", "b")},1970-01-01T00:00:00Z"
+  rate = each("-1", "1.5", "NaN", "9223372036854775808")
+  expect two_way_a("{start},{rate},1") fails csv.RecordError { column: "in_bps", line: 2, .. }
+  expect two_way_a("{start},1,{rate}") fails csv.RecordError { column: "out_bps", line: 2, .. }
+  expect two_way_a(" {start},1,1") fails csv.RecordError { column: "link", line: 2, .. }
+}
+
+test "a direction without its column isn't read as all gaps" {
+  row = "a,1970-01-01T00:00:00Z,1,1"
+  expect parse_two_way("link,time,bps,out_bps\n{row}", ["a"]) fails csv.RecordError {
+    column: "in_bps",
+    ..,
+  }
+
+  expect parse_two_way("link,time,in_bps,bps\n{row}", ["a"]) fails csv.RecordError {
+    column: "out_bps",
+    ..,
+  }
 }

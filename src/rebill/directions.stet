@@ -1,9 +1,15 @@
 // Inbound and outbound traffic, for a contract that bills the busier of the two.
+import json { Json }
 import ./pool { Total }
 
 pub table Direction | label: Str {
   inbound           | "in"
   outbound          | "out"
+}
+
+pub Direction is Json {
+  inbound as "in"
+  outbound as "out"
 }
 
 pub fn Direction.opposite(self) -> Direction {
