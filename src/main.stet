@@ -57,6 +57,7 @@ fn report_on(case: Case, months: [case_file.Month]) -> Report {
 
   periods = months.map(month => month.period)
   reported = Report {
+    has_directions: case.contract.directions is not none,
     months: results,
     dispute_ids: case.disputes.map(dispute => dispute.id),
     also_to_press: case.also_to_press(report.mattered_ids(results), periods),

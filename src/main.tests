@@ -363,3 +363,121 @@ test "an excuse goes by slots, and by the true time after shifts" with scenarios
     expect summary_of(run_months(["03"], [after, clock], samples)) == "Total credit: 0.00\n"
   })
 }
+
+const two_way_csv = """
+  link,time,in_bps,out_bps
+  a,2026-03-01T00:00:00Z,90000000,10000000
+  a,2026-03-01T00:05:00Z,80000000,20000000
+  a,2026-03-01T00:10:00Z,30000000,85000000
+  a,2026-03-01T00:15:00Z,20000000,60000000
+  a,2026-03-01T00:20:00Z,10000000,50000000
+  a,2026-03-01T00:25:00Z,40000000,15000000
+  """
+
+// Each row of those samples, made again from its link and time, and its two rates.
+fn rewritten_rows(rewrite: fn(Str, Str, Str) -> Text) -> Text {
+  two_way_csv.lines()[1..]
+    .map(line => {
+      cells = line.split(',').list()
+      rewrite("{cells[0]},{cells[1]}", cells[2], cells[3])
+    })
+    .join("\n")
+}
+
+const two_way_header = "link,time,in_bps,out_bps\n"
+
+// A dispute over link a on 2026-03-01.
+fn directed_json(id: Str, direction: Str?, from: Str, to: Str, remedy: Str = `"excuse"`) -> Text {
+  dispute = dispute_json(id, "03-01T{from}", "03-01T{to}", remedy)
+  named = direction else return dispute
+  dispute.replace(`"remedy"`, "\"direction\": \"{named}\", \"remedy\"")
+}
+
+fn tests_json(direction: Str?) -> Text { directed_json("tests", direction, "00:00", "00:10") }
+
+// Reopens March 2026, at percentile 75 and 1.00 for each Mbps.
+fn run_march(
+  term: Str?,
+  disputes: [Text],
+  samples: Str = two_way_csv,
+  gap_rule: Str = "skip",
+  links: Str = `["a"]`,
+) -> CommandResult {
+  directions = if term is some(name) { ", \"directions\": \"{name}\"" } else { "" }
+  write_file("samples", samples)
+  write_file(
+    "case",
+    """
+      \{
+        "contract": \{
+          "percentile": 75, "gap_rule": "{gap_rule}", "tariff": \{"price_per_mbps": 1}{directions}
+        },
+        "links": {links}, "months": [\{"month": "2026-03"}], "disputes": [{disputes.join(", ")}]
+      }
+      """,
+  )
+  run_command("case samples")
+}
+
+// The report's lines that begin with this word, without it. They have single spaces, and their
+// times have just the hour and the minute.
+fn rows_of(result: CommandResult, first: Str, exit_code: Int = 0) -> List<Text> {
+  expect result.exit_code == exit_code and result.stderr == ""
+  brief = result.stdout.replace("2026-03-01T", "").replace(":00Z", "")
+  brief.lines()
+    .filter_map(line => line.strip_prefix("{first} "))
+    .map(rest => rest.words().list().join(" "))
+}
+
+const by_percentile = "higher_percentile"
+const by_sample = "higher_sample"
+
+test "the higher percentile has a row for each direction, and a price in one" with scenarios {
+  expected = """
+    2026-03: credit 20.00
+
+    Bill       Direction  Missing  Excused  Ranked  Discarded  Set at                     Mbps  Price
+    original   in            8922        0       6          1  2026-03-01T00:05:00Z  80.000000  80.00
+    original   out           8922        0       6          1  2026-03-01T00:15:00Z  60.000000
+    corrected  in            8922        2       4          1  2026-03-01T00:10:00Z  30.000000
+    corrected  out           8922        0       6          1  2026-03-01T00:15:00Z  60.000000  60.00
+
+    Dispute  Direction  From                  To                    Verdict   Price alone  Price without
+    tests    in         2026-03-01T00:00:00Z  2026-03-01T00:10:00Z  decisive        60.00          80.00
+
+    Total credit: 20.00
+
+    """
+  with_tool(() => {
+    expect run_march(by_percentile, [tests_json("in")]) == CommandResult { stdout: expected }
+  })
+}
+
+test "the higher sample has one row, and excuses a slot only if both directions do" with scenarios {
+  with_tool(() => {
+    one = run_march(by_sample, [tests_json("in")])
+    expect rows_of(one, "original") == ["out 8922 0 6 1 00:10 85.000000 85.00"]
+    expect rows_of(one, "corrected") == ["out 8922 0 6 1 00:15 60.000000 60.00"]
+    expect summary_of(one) == "Total credit: 25.00\n"
+
+    both = run_march(by_sample, [tests_json(none)])
+    expect rows_of(both, "corrected") == ["out 8922 2 4 1 00:15 60.000000 60.00"]
+    expect rows_of(both, "tests") == ["both 00:00 00:10 decisive 60.00 85.00"]
+    expect summary_of(both) == "Total credit: 25.00\n"
+  })
+}
+
+test "a direction with no samples leaves the month without a price" with scenarios {
+  samples = two_way_header + rewritten_rows((start, inbound, _) => "{start},{inbound},")
+  with_tool(() => {
+    percentiles = run_march(by_percentile, [], samples)
+    higher = run_march(by_sample, [], samples)
+    for bill in ["original", "corrected"] {
+      expect rows_of(percentiles, bill, 1) == ["in 8922 0 6 1 00:05 80.000000", "out 8928 0"]
+      expect rows_of(higher, bill, 1) == ["- 8928 0"]
+      for result in [percentiles, higher] {
+        expect result.stdout.contains("No {bill} price: there are no samples to rank.\n")
+      }
+    }
+  })
+}

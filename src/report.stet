@@ -1,11 +1,14 @@
 // The report for people: each month's bills, its credit, and a verdict on each dispute.
 import time { YearMonth }
 import unicode
-import /rebill { Bill, Finding, Mbps, Money, Rebill, mattered_in, timestamp_of }
+import /rebill {
+  Bill, Coverage, Direction, Finding, Mbps, Money, Peak, Ranking, Rebill, mattered_in, timestamp_of,
+}
 
 pub data MonthResult { month: YearMonth, rebill: Rebill }
 
 pub data Report {
+  has_directions: Bool,
   months: List<MonthResult>,
   dispute_ids: List<Text>,
   also_to_press: List<Text>,     // The whole credit needs these, though they mattered in no month.
@@ -26,7 +29,7 @@ pub fn mattered_ids(months: [MonthResult]) -> List<Text> {
 }
 
 pub fn Report.as_text(self) -> Text {
-  @months.map(month_section).join("")
+  @months.map(month => month_section(month, @has_directions)).join("")
     + id_list(
       "Press these too, as a dispute that mattered in one month affects another:",
       @also_to_press,
@@ -57,35 +60,75 @@ fn id_list(title: Str, ids: [Text]) -> Text {
   "{title}\n{unicode.format_table(rows, [])}\n"
 }
 
-fn month_section(result: MonthResult) -> Text {
+fn month_section(result: MonthResult, has_directions: Bool) -> Text {
   reopened = result.rebill
   var blocks: List<Text> = [
     "{result.month}: credit {amount(reopened.credit)}\n",
-    bill_table(reopened) + notes(reopened),
+    bill_table(reopened, has_directions) + notes(reopened),
   ]
-  if not reopened.findings.is_empty() { blocks.push(finding_table(reopened.findings)) }
+  if not reopened.findings.is_empty() {
+    blocks.push(finding_table(reopened.findings, has_directions))
+  }
+
   blocks.join("\n") + "\n"
 }
 
-fn bill_table(reopened: Rebill) -> Text {
-  rows: List<List<Text>> = [
-    ["Bill", "Missing", "Excused", "Ranked", "Discarded", "Set at", "Mbps", "Price"],
-    bill_row("original", reopened.original),
-    bill_row("corrected", reopened.corrected),
+// Lays out rows whose second column is the direction, which only a contract with directions shows.
+fn table_of(
+  take rows: List<List<Text>>,
+  take alignments: List<unicode.Align>,
+  has_directions: Bool,
+) -> Text {
+  if not has_directions {
+    for edit row in rows { _ = row.remove(1) }
+    _ = alignments.remove(1)
+  }
+
+  unicode.format_table(rows, alignments)
+}
+
+fn bill_table(reopened: Rebill, has_directions: Bool) -> Text {
+  heading: List<List<Text>> = [
+    ["Bill", "Direction", "Missing", "Excused", "Ranked", "Discarded", "Set at", "Mbps", "Price"],
   ]
-  unicode.format_table(rows, [:left, :right, :right, :right, :right, :left, :right, :right])
+  table_of(
+    heading + bill_rows("original", reopened.original) + bill_rows("corrected", reopened.corrected),
+    [:left, :left, :right, :right, :right, :right, :left, :right, :right],
+    has_directions,
+  )
+}
+
+fn bill_rows(label: Str, bill: Bill) -> List<List<Text>> {
+  if bill.rankings.is_empty() { return [bill_row(label, bill)] }
+  bill.rankings.map(ranking => {
+    is_billed = bill.outcome is :priced(charge) and charge.direction == ranking.direction
+    if is_billed { bill_row(label, bill) } else { unbilled_row(label, ranking) }
+  })
 }
 
 fn bill_row(label: Str, bill: Bill) -> List<Text> {
-  counts: List<Text> = [label, "{bill.coverage.missing}", "{bill.coverage.excused}"]
-  :priced(charge) = bill.outcome else return counts
-  counts + [
-    "{charge.ranked}",
-    "{charge.discarded}",
-    "{timestamp_of(charge.slot)}",
-    "{Mbps.units(charge.rate)}",
-    "{charge.price}",
-  ]
+  :priced(charge) = bill.outcome else return count_cells(label, none, bill.coverage)
+  peak = Peak {
+    slot: charge.slot,
+    rate: charge.rate,
+    ranked: charge.ranked,
+    discarded: charge.discarded,
+  }
+
+  count_cells(label, charge.direction, bill.coverage) + peak_cells(peak) + ["{charge.price}"]
+}
+
+fn unbilled_row(label: Str, ranking: Ranking) -> List<Text> {
+  counts = count_cells(label, ranking.direction, ranking.coverage)
+  if ranking.rank is :rated(peak) { counts + peak_cells(peak) } else { counts }
+}
+
+fn count_cells(label: Str, direction: Direction?, coverage: Coverage) -> List<Text> {
+  [label, direction?.label else "-", "{coverage.missing}", "{coverage.excused}"]
+}
+
+fn peak_cells(peak: Peak) -> List<Text> {
+  ["{peak.ranked}", "{peak.discarded}", "{timestamp_of(peak.slot)}", "{Mbps.units(peak.rate)}"]
 }
 
 fn notes(reopened: Rebill) -> Text {
@@ -109,13 +152,14 @@ fn notes(reopened: Rebill) -> Text {
   lines
 }
 
-fn finding_table(findings: [Finding]) -> Text {
+fn finding_table(findings: [Finding], has_directions: Bool) -> Text {
   var rows: List<List<Text>> = [
-    ["Dispute", "From", "To", "Verdict", "Price alone", "Price without"],
+    ["Dispute", "Direction", "From", "To", "Verdict", "Price alone", "Price without"],
   ]
   for finding in findings {
     rows.push([
       finding.dispute_id,
+      finding.direction?.label else "both",
       "{timestamp_of(finding.period.from)}",
       "{timestamp_of(finding.period.to)}",
       finding.verdict.name,
@@ -124,7 +168,7 @@ fn finding_table(findings: [Finding]) -> Text {
     ])
   }
 
-  unicode.format_table(rows, [:left, :left, :left, :left, :right, :right])
+  table_of(rows, [:left, :left, :left, :left, :left, :right, :right], has_directions)
 }
 
 fn total_line(results: [MonthResult]) -> Text {

@@ -3,6 +3,7 @@
 // Disputes don't add up. Two may each win the same credit, and three may win nothing alone although
 // any two of them win it all. So it's not enough to try each alone, or to leave each out.
 import ./billing { Contract, billed_totals, cents_for }
+import ./directions { Direction }
 import ./disputes { Dispute, have_distinct_ids, have_no_conflict }
 import ./samples { Link }
 import ./slots { Period }
@@ -19,7 +20,8 @@ pub table Verdict | mattered: Bool {
 // A price is none if the period would have none.
 pub data Finding {
   dispute_id: Text,
-  period: Period,  // The dispute's own, which may run past the one that's billed.
+  period: Period,                // The dispute's own, which may run past the one that's billed.
+  direction: Direction? = none,  // The one that the dispute names, if any.
   verdict: Verdict,
   price_alone: Price?,    // If only this dispute is upheld.
   price_without: Price?,  // If only this dispute is rejected.
@@ -101,7 +103,9 @@ pub fn Hearing.findings(self) -> List<Finding> {
   proved require have_distinct_ids(@disputes)
   claim result.size == @disputes.size
   claim every at, finding in result {
-    finding.dispute_id == @disputes[at].id and finding.period == @disputes[at].period
+    finding.dispute_id == @disputes[at].id
+      and finding.period == @disputes[at].period
+      and finding.direction == @disputes[at].direction
   }
 
   claim every finding in result { @bears_out(finding, result) }
@@ -138,6 +142,7 @@ pub fn Hearing.findings(self) -> List<Finding> {
     findings.push(Finding {
       dispute_id: dispute.id,
       period: dispute.period,
+      direction: dispute.direction,
       verdict,
       price_alone,
       price_without: prices_without[at],
@@ -222,6 +227,7 @@ spec fn Hearing.is_finding_at(self, finding: Finding, at: Int, is_needed: [Bool]
   without = @cents_if(id => id != dispute.id)
   finding.dispute_id == dispute.id
     and finding.period == dispute.period
+    and finding.direction == dispute.direction
     and finding.price_alone?.units == alone
     and finding.price_without?.units == without
     and finding.verdict == verdict_for(

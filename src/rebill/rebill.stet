@@ -189,10 +189,10 @@ pub fn Case.reopen(self, period: Period, invoiced: Price? = none) -> Rebill {
   }
 
   // Each dispute that touches the period has a finding, with the right prices and verdict.
-  claim result.findings.map(finding => (finding.dispute_id, finding.period))
+  claim result.findings.map(finding => (finding.dispute_id, finding.period, finding.direction))
     == @disputes
       .filter(dispute => dispute.touches(period))
-      .map(dispute => (dispute.id, dispute.period))
+      .map(dispute => (dispute.id, dispute.period, dispute.direction))
   claim every dispute in @disputes { result.has_finding_on(dispute.id) == dispute.touches(period) }
   claim every finding in result.findings { whole.bears_out(finding, result.findings) }
 
