@@ -481,3 +481,167 @@ test "a direction with no samples leaves the month without a price" with scenari
     }
   })
 }
+
+test "each term bills its own rate, whether a slot's two rates share a row or not" with scenarios {
+  split = rewritten_rows((start, inbound, outbound) => "{start},{inbound},\n{start},,{outbound}")
+  samples = each(two_way_csv, two_way_header + split)
+  with_tool(() => {
+    expect rows_of(run_march(by_percentile, [], samples), "corrected")
+      == ["in 8922 0 6 1 00:05 80.000000 80.00", "out 8922 0 6 1 00:15 60.000000"]
+    expect rows_of(run_march(by_sample, [], samples), "corrected")
+      == ["out 8922 0 6 1 00:10 85.000000 85.00"]
+  })
+}
+
+test "equal directions are billed as inbound" with scenarios {
+  samples = two_way_header + rewritten_rows((start, inbound, _) => "{start},{inbound},{inbound}")
+  billed = "in 8922 0 6 1 00:05 80.000000 80.00"
+  with_tool(() => {
+    expect rows_of(run_march(by_percentile, [], samples), "corrected")
+      == [billed, "out 8922 0 6 1 00:05 80.000000"]
+    expect rows_of(run_march(by_sample, [], samples), "corrected") == [billed]
+  })
+}
+
+test "a dispute over the quieter direction only matters beside one over the other" with scenarios {
+  backup = directed_json("backup", "out", "00:10", "00:20")
+  with_tool(() => {
+    alone = run_march(by_percentile, [backup])
+    expect rows_of(alone, "backup") == ["out 00:10 00:20 no_effect 80.00 80.00"]
+    expect summary_of(alone) == "Total credit: 0.00\n"
+
+    together = run_march(by_percentile, [tests_json("in"), backup])
+    expect rows_of(together, "tests") == ["in 00:00 00:10 decisive 60.00 80.00"]
+    expect rows_of(together, "backup") == ["out 00:10 00:20 decisive 80.00 60.00"]
+    expect summary_of(together) == "Total credit: 50.00\n"
+
+    higher = run_march(by_sample, [tests_json("in"), backup])
+    expect rows_of(higher, "corrected") == ["in 8922 0 6 1 00:25 40.000000 40.00"]
+    expect summary_of(higher) == "Total credit: 45.00\n"
+  })
+}
+
+test "links are pooled in each direction before the higher is chosen" with scenarios {
+  other = rewritten_rows((start, _, _) => "{start.replace("a,", "b,")},0,30000000")
+  samples = "{two_way_csv}\n{other}"
+  pool = `["a", "b"]`
+  with_tool(() => {
+    expect rows_of(run_march(by_percentile, [], samples, links: pool), "corrected")
+      == ["in 8922 0 6 1 00:05 80.000000", "out 8922 0 6 1 00:15 90.000000 90.00"]
+    expect link_rates_of_last_run() == [60_000_000, 30_000_000]
+
+    expect rows_of(run_march(by_sample, [], samples, links: pool), "corrected")
+      == ["in 8922 0 6 1 00:00 90.000000 90.00"]
+    expect link_rates_of_last_run() == [90_000_000, 0]
+  })
+}
+
+// The report doesn't show these, but a caller of the library gets them.
+fn link_rates_of_last_run() -> List<rebill.Rate> {
+  file = case_file.parse(scenarios.read_file("case") else panic("not written"))
+  case = Case(
+    file.contract,
+    links_for(file, scenarios.read_file("samples") else panic("not written")),
+    file.disputes,
+  )
+  :priced(charge) = case.reopen(file.months[0].period).corrected.outcome else return []
+  charge.link_rates
+}
+
+test "an empty cell follows the gap rule, even if the other direction is excused" with scenarios {
+  samples = two_way_csv.replace("90000000,10000000", "90000000,")
+  with_tool(() => {
+    expect rows_of(run_march(by_percentile, [], samples), "corrected")
+      == ["in 8922 0 6 1 00:05 80.000000 80.00", "out 8923 0 5 1 00:15 60.000000"]
+    expect rows_of(run_march(by_sample, [], samples), "corrected")
+      == ["in 8923 0 5 1 00:05 80.000000 80.00"]
+
+    excused = run_march(by_sample, [tests_json("in")], samples)
+    expect rows_of(excused, "corrected") == ["out 8923 0 5 1 00:15 60.000000 60.00"]
+    expect summary_of(excused) == "Total credit: 20.00\n"
+
+    expect rows_of(run_march(by_percentile, [], samples, "previous"), "corrected")
+      == ["in 8922 0 8928 2232 00:25 40.000000 40.00", "out 8923 0 8928 2232 00:25 15.000000"]
+    expect rows_of(run_march(by_sample, [], samples, "previous"), "corrected")
+      == ["in 8923 0 8928 2232 00:25 40.000000 40.00"]
+  })
+}
+
+test "a shift moves and overwrites the direction that it names, or else both" with scenarios {
+  outbound = directed_json("clock", "out", "00:10", "00:15", `{"shift_minutes": -10}`)
+  both = directed_json("clock", none, "00:10", "00:15", `{"shift_minutes": -10}`)
+  (term, clock, lost, credit) = each(
+    (by_percentile, outbound, "1 recorded sample", "0.00"),
+    (by_sample, outbound, "1 recorded sample", "5.00"),
+    (by_percentile, both, "2 recorded samples", "20.00"),
+    (by_sample, both, "2 recorded samples", "5.00"),
+  )
+  with_tool(() => {
+    result = run_march(term, [clock])
+    expect result.stdout.contains("Shifts overwrote {lost}.")
+    expect summary_of(result) == "Total credit: {credit}\n"
+  })
+}
+
+fn reset_json(direction: Str?) -> Text {
+  first = `{"time": "2026-03-01T00:05:00Z", "octets": 0}`
+  second = `{"time": "2026-03-01T00:10:00Z", "octets": 2812500000}`
+  directed_json(
+    "reset",
+    direction,
+    "00:05",
+    "00:10",
+    "\{\"recover_counters\": [{first}, {second}]}",
+  )
+}
+
+test "each direction of a slot has its own recovery, which has to name it" with scenarios {
+  recovery = `{"recover_samples": [{"time": "2026-03-01T00:05:00Z", "bps": 25000000}]}`
+  log = directed_json("log", "in", "00:05", "00:10", recovery)
+  term = each(by_percentile, by_sample)
+  with_tool(() => {
+    result = run_march(term, [log, reset_json("out")])
+    if term == by_percentile {
+      expect rows_of(result, "corrected")[1] == "out 8922 0 6 1 00:05 75.000000 75.00"
+      expect summary_of(result) == "Total credit: 5.00\n"
+    } else {
+      expect summary_of(result) == "Total credit: 0.00\n"
+    }
+
+    expect run_march(term, [log, reset_json("in")])
+      == refused(`in the case: disputes "log" and "reset" correct the same slot`)
+    expect run_march(term, [reset_json(none)])
+      == refused(`in the case: dispute "reset" has to name the direction that it recovers`)
+  })
+}
+
+fn inbound_csv() -> Text {
+  "link,time,bps\n" + rewritten_rows((start, inbound, _) => "{start},{inbound}")
+}
+
+test "samples that contradict or lack a direction are refused, as is an unknown term"
+    with scenarios {
+  term = each(by_percentile, by_sample)
+  with_tool(() => {
+    expect run_march(term, [], "{two_way_csv}\na,2026-03-01T00:00:00Z,90000000,11000000")
+      == refused(`in the samples: link "a" has two outbound rates for 2026-03-01T00:00:00Z`)
+    expect run_march(term, [], inbound_csv()) == refused(
+      `in the samples: in_bps: there's no column with this name (no field matches 'bps'), on line 2`
+    )
+    expect run_march("sum", [])
+      == refused(`in the case: "contract.directions": must be higher_percentile or higher_sample`)
+  })
+}
+
+test "without directions, a dispute can't name one, and the report has none" with scenarios {
+  with_tool(() => {
+    expect run_march(none, [tests_json("in")], inbound_csv()) == refused(
+      "in the case: dispute \"tests\" names a direction, but the contract has no `directions`"
+    )
+
+    result = run_march(none, [tests_json(none)], inbound_csv())
+    expect rows_of(result, "corrected") == ["8922 2 4 1 00:10 30.000000 30.00"]
+    expect rows_of(result, "tests") == ["00:00 00:10 decisive 30.00 80.00"]
+    expect summary_of(result) == "Total credit: 50.00\n"
+  })
+}
