@@ -83,13 +83,22 @@ pub spec fn billed_totals(
   inbound = true_totals(links_in(links, :inbound), disputes, period)
   outbound = true_totals(links_in(links, :outbound), disputes, period)
   match rule {
-    :higher_percentile => {
-      rate_in = rate_for(contract, inbound) else return inbound
-      rate_out = rate_for(contract, outbound) else return outbound
-      if rate_in >= rate_out { inbound } else { outbound }
-    }
-    :higher_sample => range_list(0, inbound.size).map(at => higher_total(inbound[at], outbound[at]))
+    :higher_percentile => deciding_totals(contract, inbound, outbound)
+    :higher_sample => higher_totals(inbound, outbound)
   }
+}
+
+// Those of the first direction with no rate, or else of the one with the higher rate.
+spec fn deciding_totals(contract: Contract, inbound: [Total], outbound: [Total]) -> [Total] {
+  rate_in = rate_for(contract, inbound) else return inbound
+  rate_out = rate_for(contract, outbound) else return outbound
+  if rate_in >= rate_out { inbound } else { outbound }
+}
+
+spec fn higher_totals(inbound: [Total], outbound: [Total]) -> [Total] {
+  require inbound.size == outbound.size
+
+  range_list(0, inbound.size).map(at => higher_total(inbound[at], outbound[at]))
 }
 
 // Why the contract gives these totals no rate, or none if it gives one.
@@ -119,6 +128,19 @@ pub spec fn cents_for(contract: Contract, totals: [Total]) -> Int? {
   if why_unpriced(contract, totals) is not none { return none }
   rates = gaps.ranked_rates(totals, contract.gap_rule, totals.size)
   tariff.exact_cents(contract.tariff, try ranking.rate_at_rank(rates, contract.percentile))
+}
+
+// True if the rank is what the contract makes of these totals, which are the period's.
+spec fn is_rank_for(rank: Rank, contract: Contract, totals: [Total], period: Period) -> Bool {
+  rates = gaps.ranked_rates(totals, contract.gap_rule, totals.size)
+  match rank {
+    :unrated(why) => why_unrated(contract, totals) == why
+    :rated(peak) => rate_for(contract, totals) == peak.rate
+      and peak.ranked == rates.size
+      and peak.discarded == ranking.free_count(rates.size, contract.percentile)
+      and ranking.is_highest_left(peak.rate, rates, peak.discarded)
+      and totals.find_where(total => total == :measured(peak.rate)) == peak.slot - period.from
+  }
 }
 
 // True if the outcome is what the contract makes of these totals, which are the period's.
@@ -190,7 +212,42 @@ pub fn bill(contract: Contract, links: [Link], disputes: [Dispute], period: Peri
 }
 
 // One direction of the pool, with a column for each link.
-data Traffic { direction: Direction?, columns: List<Column>, totals: List<Total> }
+type Traffic { direction: Direction?, columns: List<Column>, totals: List<Total> }
+  claim every at, total in @totals {
+    if total is :measured(sum) { pool.is_simultaneous_sum(sum, @columns, at) }
+  }
+
+// True if this is what the links truly have in its direction.
+spec fn Traffic.is_of(self, links: [Link], disputes: [Dispute], period: Period) -> Bool {
+  pooled = links_in(links, @direction)
+  @totals == true_totals(pooled, disputes, period)
+    and @columns.size == pooled.size
+    and every index, column in @columns { is_column_of(column, pooled[index], disputes, period) }
+}
+
+spec fn is_column_of(column: Column, link: Link, disputes: [Dispute], period: Period) -> Bool {
+  column.size == period.size()
+    and every at, reading in column { reading == true_reading(link, disputes, period.from + at) }
+}
+
+// True unless the outcome is priced for something other than one slot of this traffic.
+spec fn Traffic.accounts_for(self, outcome: Outcome, period: Period) -> Bool {
+  :priced(charge) = outcome else return true
+  charge.direction == @direction
+    and period.has(charge.slot)
+    and charge.rate == charge.link_rates.sum()
+    and charge.link_rates.size == @columns.size
+    and every index, rate in charge.link_rates {
+      @columns[index].get(charge.slot - period.from) == :measured(rate)
+    }
+}
+
+// True if there's a total for each slot of the period, and none is negative.
+spec fn can_be_ranked(totals: [Total], period: Period) -> Bool {
+  totals.size == period.size() and every total in totals {
+    if total is :measured(sum) { sum >= 0 }
+  }
+}
 
 fn traffic_in(
   links: [Link],
@@ -198,13 +255,21 @@ fn traffic_in(
   disputes: [Dispute],
   period: Period,
 ) -> Traffic {
+  claim result.direction == direction, result.is_of(links, disputes, period)
+  claim can_be_ranked(result.totals, period)
+
+  spec pooled = links_in(links, direction)
   columns = links.filter_map(link => if link.direction == direction {
     repair.repaired(link, disputes, period)
   } else {
     none
   })
 
+  prove columns.size == pooled.size
+  prove every index, column in columns { is_column_of(column, pooled[index], disputes, period) }
   totals = pool.totals_of(columns, period.size())
+  prove every at, total in totals { total == true_total(pooled, disputes, period.from + at) }
+  prove totals == true_totals(pooled, disputes, period)
   Traffic { direction, columns, totals }
 }
 
@@ -214,6 +279,11 @@ fn bill_higher_percentile(
   outbound: Traffic,
   period: Period,
 ) -> Bill {
+  proved require can_be_ranked(inbound.totals, period), can_be_ranked(outbound.totals, period)
+  claim result.follows(contract, deciding_totals(contract, inbound.totals, outbound.totals), period)
+  claim inbound.accounts_for(result.outcome, period)
+    or outbound.accounts_for(result.outcome, period)
+
   ranking_in = ranking_of(contract, :inbound, inbound.totals, period)
   ranking_out = ranking_of(contract, :outbound, outbound.totals, period)
   is_inbound = inbound_decides(ranking_in.rank, ranking_out.rank)
@@ -243,6 +313,8 @@ fn ranking_of(
   totals: [Total],
   period: Period,
 ) -> Ranking {
+  proved require can_be_ranked(totals, period)
+
   Ranking { direction, coverage: coverage_of(totals), rank: rank_of(contract, totals, period) }
 }
 
@@ -252,8 +324,14 @@ fn bill_higher_sample(
   outbound: Traffic,
   period: Period,
 ) -> Bill {
+  proved require can_be_ranked(inbound.totals, period), can_be_ranked(outbound.totals, period)
+  claim result.follows(contract, higher_totals(inbound.totals, outbound.totals), period)
+  claim inbound.accounts_for(result.outcome, period)
+    or outbound.accounts_for(result.outcome, period)
+
   totals =
     List.filled_by(period.size(), at => higher_total(inbound.totals[at], outbound.totals[at]))
+  prove totals == higher_totals(inbound.totals, outbound.totals)
   rank = rank_of(contract, totals, period)
   is_inbound =
     rank is :rated(peak) and inbound.totals[peak.slot - period.from] == :measured(peak.rate)
@@ -270,6 +348,9 @@ fn coverage_of(totals: [Total]) -> Coverage {
 }
 
 fn rank_of(contract: Contract, totals: [Total], period: Period) -> Rank {
+  proved require can_be_ranked(totals, period)
+  claim is_rank_for(result, contract, totals, period)
+
   rates = gaps.rates_to_rank(totals, contract.gap_rule) else return :unrated(:has_gaps)
   billed = ranking.highest_left(rates, contract.percentile) else return :unrated(:no_samples)
   rate = Rate.of(billed) else return :unrated(:too_large)
@@ -284,6 +365,12 @@ fn rank_of(contract: Contract, totals: [Total], period: Period) -> Rank {
 
 // Prices a rate that was measured in this direction.
 fn outcome_of(contract: Contract, rank: Rank, traffic: Traffic, period: Period) -> Outcome {
+  proved require if rank is :rated(peak) {
+    period.has(peak.slot) and traffic.totals.get(peak.slot - period.from) == :measured(peak.rate)
+  }
+
+  claim traffic.accounts_for(result, period)
+
   peak = match rank {
     :rated(found) => found
     :unrated(why) => return :unpriced(why)
@@ -303,6 +390,7 @@ fn outcome_of(contract: Contract, rank: Rank, traffic: Traffic, period: Period) 
 
 // If disputes don't conflict, a period's totals depend only on which of them touch it.
 pub proof fn same_totals(
+  contract: Contract,
   links: [Link],
   a: [Dispute],
   b: [Dispute],
@@ -318,19 +406,38 @@ pub proof fn same_totals(
     all.has(dispute) and (a.has(dispute) or not dispute.touches(period))
   }
 
-  claim true_totals(links, a, period) == true_totals(links, b, period)
+  claim billed_totals(contract, links, a, period) == billed_totals(contract, links, b, period)
 
-  prove every slot in period.from..period.to {
-    true_total(links, a, slot) == true_total(links, b, slot)
+  prove every direction: Direction? {
+    true_totals(links_in(links, direction), a, period)
+      == true_totals(links_in(links, direction), b, period)
   } by {
-    prove every link in links { true_reading(link, a, slot) == true_reading(link, b, slot) } by {
-      repair.same_reading(link, a, b, all, slot)
+    pooled = links_in(links, direction)
+    prove every slot in period.from..period.to {
+      true_total(pooled, a, slot) == true_total(pooled, b, slot)
+    } by {
+      prove every link in pooled { true_reading(link, a, slot) == true_reading(link, b, slot) } by {
+        repair.same_reading(link, a, b, all, slot)
+      }
     }
   }
 }
 
-pub proof fn order_of_links_is_ignored(a: [Link], b: [Link], disputes: [Dispute], period: Period) {
+pub proof fn order_of_links_is_ignored(
+  contract: Contract,
+  a: [Link],
+  b: [Link],
+  disputes: [Dispute],
+  period: Period,
+) {
   require is_permutation(a, b)
 
-  claim true_totals(a, disputes, period) == true_totals(b, disputes, period)
+  claim billed_totals(contract, a, disputes, period) == billed_totals(contract, b, disputes, period)
+
+  prove every direction: Direction? {
+    true_totals(links_in(a, direction), disputes, period)
+      == true_totals(links_in(b, direction), disputes, period)
+  } by {
+    prove is_permutation(links_in(a, direction), links_in(b, direction))
+  }
 }

@@ -259,6 +259,7 @@ pub proof fn untouched_are_ignored(whole: Hearing, heard: Hearing, is_upheld: fn
   claim heard.cents_if(is_upheld) == whole.cents_if(is_upheld)
 
   billing.same_totals(
+    whole.contract,
     whole.links,
     heard.disputes.filter(dispute => is_upheld(dispute.id)),
     whole.disputes.filter(dispute => is_upheld(dispute.id)),

@@ -200,7 +200,7 @@ pub fn Case.reopen(self, period: Period, invoiced: Price? = none) -> Rebill {
   claim whole.cents_if(id => mattered_in(result.findings, id)) == result.corrected.price()?.units
 
   relevant = @disputes.filter(dispute => dispute.touches(period))
-  proof billing.same_totals(@links, relevant, @disputes, @disputes, period)
+  proof billing.same_totals(@contract, @links, relevant, @disputes, @disputes, period)
   original = billing.bill(@contract, @links, [], period)
   corrected = billing.bill(@contract, @links, relevant, period)
   credit = credit_for(invoiced else original.price(), corrected.price())
@@ -332,6 +332,7 @@ proof fn same_price(case: Case, a: fn(Text) -> Bool, b: fn(Text) -> Bool, period
   claim case.hearing_of(period).cents_if(a) == case.hearing_of(period).cents_if(b)
 
   billing.same_totals(
+    case.contract,
     case.links,
     case.disputes.filter(dispute => a(dispute.id)),
     case.disputes.filter(dispute => b(dispute.id)),
@@ -349,7 +350,7 @@ pub proof fn Case.other_prices_are_unchanged(self, periods: [Period]) {
   prove every other: Period {
     if not periods.any(period => period.overlaps(other)) { @is_won_by([], other) }
   } by {
-    billing.same_totals(@links, [], @disputes, @disputes, other)
+    billing.same_totals(@contract, @links, [], @disputes, @disputes, other)
   }
 }
 
@@ -362,7 +363,7 @@ pub proof fn order_doesnt_change_a_price(a: Case, b: Case, period: Period) {
       and one.corrected.price() == other.corrected.price()
   }
 
-  billing.same_totals(a.links, a.disputes, b.disputes, a.disputes, period)
-  billing.order_of_links_is_ignored(a.links, b.links, [], period)
-  billing.order_of_links_is_ignored(a.links, b.links, b.disputes, period)
+  billing.same_totals(a.contract, a.links, a.disputes, b.disputes, a.disputes, period)
+  billing.order_of_links_is_ignored(a.contract, a.links, b.links, [], period)
+  billing.order_of_links_is_ignored(a.contract, a.links, b.links, b.disputes, period)
 }
