@@ -166,9 +166,13 @@ spec fn is_outcome_for(
 internal spec fn Bill.follows(self, contract: Contract, totals: [Total], period: Period) -> Bool {
   is_outcome_for(@outcome, contract, totals, period)
     and @price()?.units == cents_for(contract, totals)
-    and @coverage.measured == totals.count(total => total is :measured(_))
-    and @coverage.missing == totals.count(total => total is :missing)
-    and @coverage.excused == totals.count(total => total is :excused)
+    and @coverage.counts(totals)
+}
+
+spec fn Coverage.counts(self, totals: [Total]) -> Bool {
+  @measured == totals.count(total => total is :measured(_))
+    and @missing == totals.count(total => total is :missing)
+    and @excused == totals.count(total => total is :excused)
 }
 
 // True unless the bill is for something other than the sum of an actual sample from each link, all
@@ -192,10 +196,90 @@ pub spec fn Bill.is_for_real_traffic(
     }
 }
 
+// True unless the bill passes over a direction that was higher, or could have been.
+pub spec fn Bill.weighs_both_directions(
+  self,
+  contract: Contract,
+  links: [Link],
+  disputes: [Dispute],
+  period: Period,
+) -> Bool {
+  contract.directions is none or every direction: Direction {
+    @weighs(direction, contract, true_totals(links_in(links, direction), disputes, period), period)
+  }
+}
+
+// True if any price was set knowing that this direction, with these totals, didn't beat it.
+spec fn Bill.weighs(
+  self,
+  direction: Direction,
+  contract: Contract,
+  totals: [Total],
+  period: Period,
+) -> Bool {
+  :priced(charge) = @outcome else return true
+  if contract.gap_rule is :refuse and totals.has(:missing) { return false }
+  if contract.directions is some(:higher_percentile) {
+    return rate_for(contract, totals) is some(rate) and charge.allows(direction, rate)
+  }
+
+  match totals.get(charge.slot - period.from) {
+    some(:measured(rate)) => charge.allows(direction, rate)
+    some(:excused) => charge.direction != direction
+    some(:missing) | none => false
+  }
+}
+
+// True if the direction is billed at this rate, or loses with it. A tie goes to inbound.
+spec fn Charge.allows(self, direction: Direction, rate: Int) -> Bool {
+  if @direction == direction { return rate == @rate }
+  if direction is :inbound { rate < @rate } else { rate <= @rate }
+}
+
+// True if the bill ranks each direction by itself under `higher_percentile`, and none otherwise.
+pub spec fn Bill.ranks_each_direction(
+  self,
+  contract: Contract,
+  links: [Link],
+  disputes: [Dispute],
+  period: Period,
+) -> Bool {
+  if contract.directions is not some(:higher_percentile) { return @rankings.size == 0 }
+  inbound = true_totals(links_in(links, :inbound), disputes, period)
+  outbound = true_totals(links_in(links, :outbound), disputes, period)
+  @ranks(contract, inbound, outbound, period)
+}
+
+spec fn Bill.ranks(
+  self,
+  contract: Contract,
+  inbound: [Total],
+  outbound: [Total],
+  period: Period,
+) -> Bool {
+  @rankings.size == 2
+    and @rankings[0].is_for(:inbound, contract, inbound, period)
+    and @rankings[1].is_for(:outbound, contract, outbound, period)
+}
+
+spec fn Ranking.is_for(
+  self,
+  direction: Direction,
+  contract: Contract,
+  totals: [Total],
+  period: Period,
+) -> Bool {
+  @direction == direction
+    and @coverage.counts(totals)
+    and is_rank_for(@rank, contract, totals, period)
+}
+
 // The bill for a pool of links, with these disputes upheld.
 pub fn bill(contract: Contract, links: [Link], disputes: [Dispute], period: Period) -> Bill {
   claim result.follows(contract, billed_totals(contract, links, disputes, period), period)
   claim result.is_for_real_traffic(contract, links, disputes, period)
+  claim result.weighs_both_directions(contract, links, disputes, period)
+  claim result.ranks_each_direction(contract, links, disputes, period)
 
   rule = contract.directions else {
     traffic = traffic_in(links, none, disputes, period)
@@ -280,6 +364,11 @@ fn bill_higher_percentile(
   period: Period,
 ) -> Bill {
   proved require can_be_ranked(inbound.totals, period), can_be_ranked(outbound.totals, period)
+  proved require inbound.direction == :inbound, outbound.direction == :outbound
+  proved require contract.directions == :higher_percentile
+  claim result.ranks(contract, inbound.totals, outbound.totals, period)
+  claim result.weighs(:inbound, contract, inbound.totals, period)
+  claim result.weighs(:outbound, contract, outbound.totals, period)
   claim result.follows(contract, deciding_totals(contract, inbound.totals, outbound.totals), period)
   claim inbound.accounts_for(result.outcome, period)
     or outbound.accounts_for(result.outcome, period)
@@ -325,6 +414,10 @@ fn bill_higher_sample(
   period: Period,
 ) -> Bill {
   proved require can_be_ranked(inbound.totals, period), can_be_ranked(outbound.totals, period)
+  proved require inbound.direction == :inbound, outbound.direction == :outbound
+  proved require contract.directions == :higher_sample
+  claim result.weighs(:inbound, contract, inbound.totals, period)
+  claim result.weighs(:outbound, contract, outbound.totals, period)
   claim result.follows(contract, higher_totals(inbound.totals, outbound.totals), period)
   claim inbound.accounts_for(result.outcome, period)
     or outbound.accounts_for(result.outcome, period)
@@ -406,9 +499,7 @@ pub proof fn same_totals(
     all.has(dispute) and (a.has(dispute) or not dispute.touches(period))
   }
 
-  claim billed_totals(contract, links, a, period) == billed_totals(contract, links, b, period)
-
-  prove every direction: Direction? {
+  claim every direction: Direction? {
     true_totals(links_in(links, direction), a, period)
       == true_totals(links_in(links, direction), b, period)
   } by {
@@ -421,6 +512,8 @@ pub proof fn same_totals(
       }
     }
   }
+
+  claim billed_totals(contract, links, a, period) == billed_totals(contract, links, b, period)
 }
 
 pub proof fn order_of_links_is_ignored(

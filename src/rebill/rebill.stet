@@ -180,6 +180,12 @@ pub fn Case.reopen(self, period: Period, invoiced: Price? = none) -> Rebill {
   claim result.original.is_for_real_traffic(@contract, @links, [], period)
   claim result.corrected.is_for_real_traffic(@contract, @links, @disputes, period)
 
+  // Each is for the busier direction, and never takes one that's missing to be the quieter.
+  claim result.original.weighs_both_directions(@contract, @links, [], period)
+  claim result.corrected.weighs_both_directions(@contract, @links, @disputes, period)
+  claim result.original.ranks_each_direction(@contract, @links, [], period)
+  claim result.corrected.ranks_each_direction(@contract, @links, @disputes, period)
+
   claim result.invoiced == invoiced
   claim if (invoiced else result.original.price()) is some(before)
       and result.corrected.price() is some(after) {
