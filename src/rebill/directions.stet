@@ -18,6 +18,8 @@ pub fn Direction.opposite(self) -> Direction {
   if self is :inbound { :outbound } else { :inbound }
 }
 
+pub spec fn swapped(direction: Direction?) -> Direction? { direction?.opposite() }
+
 pub type DirectionRule =
   | higher_percentile  // Each direction is ranked by itself, and the higher rate is billed.
   | higher_sample      // Each slot counts as the higher of its two totals, and those are ranked.

@@ -25,6 +25,10 @@ pub fn Dispute.applies_to(self, link: Link) -> Bool {
   @links.has(link.name) and (@direction is none or @direction == link.direction)
 }
 
+pub spec fn Dispute.swapped(self) -> Dispute {
+  Dispute { ..self, direction: directions.swapped(@direction) }
+}
+
 pub type InvalidPeriod = empty | barely_reached(Slot)
 
 pub InvalidPeriod is Shown {

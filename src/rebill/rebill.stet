@@ -373,3 +373,17 @@ pub proof fn order_doesnt_change_a_price(a: Case, b: Case, period: Period) {
   billing.order_of_links_is_ignored(a.contract, a.links, b.links, [], period)
   billing.order_of_links_is_ignored(a.contract, a.links, b.links, b.disputes, period)
 }
+
+pub proof fn swapping_directions_doesnt_change_a_price(a: Case, b: Case, period: Period) {
+  require a.contract == b.contract
+  require b.links == a.links.map(link => link.swapped())
+  require b.disputes == a.disputes.map(dispute => dispute.swapped())
+
+  claim if a.reopen(period) returns one and b.reopen(period) returns other {
+    one.original.price() == other.original.price()
+      and one.corrected.price() == other.corrected.price()
+  }
+
+  billing.swapping_is_ignored(a.contract, a.links, [], period)
+  billing.swapping_is_ignored(a.contract, a.links, a.disputes, period)
+}

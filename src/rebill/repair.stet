@@ -273,3 +273,18 @@ proof fn no_two_accounts(disputes: [Dispute], link: Link, slot: Int) {
     every j in 0..disputes.size { give_one_account(disputes[i], disputes[j], link, slot) }
   }
 }
+
+// A reading doesn't depend on which direction is called inbound.
+pub proof fn same_reading_if_swapped(link: Link, a: [Dispute], b: [Dispute], slot: Int) {
+  require b == a.map(dispute => dispute.swapped())
+
+  claim true_reading(link, a, slot) == true_reading(link.swapped(), b, slot)
+
+  prove every count in 0..=a.size {
+    last_recovered(link, a[..count], slot) == last_recovered(link.swapped(), b[..count], slot)
+  }
+
+  prove every count in 0..=a.size {
+    last_shifted(link, a[..count], slot) == last_shifted(link.swapped(), b[..count], slot)
+  }
+}

@@ -74,3 +74,7 @@ pub fn Series.within(self, period: Period) -> [Sample] {
 // A link, and what was recorded for it when it was first billed. A contract with `directions` takes
 // two of these with the same name, one for each direction.
 pub data Link { name: Text, recorded: Series, direction: Direction? = none }
+
+pub spec fn Link.swapped(self) -> Link {
+  Link { ..self, direction: directions.swapped(@direction) }
+}
