@@ -26,6 +26,7 @@ The command exits with 1 if a month's credit is unknown, 2 for bad input, and 3 
 
 **The samples** are CSV, with the columns `link`, `time` and `bps`. The time is the start of the five
 minutes, in RFC 3339. The rate is whole bits per second. An absent row or an empty rate is a gap.
+A contract with `directions` needs the columns `in_bps` and `out_bps` in place of `bps`.
 A row whose link is empty, or begins or ends with white space, is refused, whichever contract it's for.
 
 **The case** is JSON for one contract, as in [example/case.json](example/case.json).
@@ -35,10 +36,11 @@ A row whose link is empty, or begins or ends with white space, is refused, which
 | `contract.percentile` | Above 0 and at most 100. At 95, the busiest 5% of slots are discarded, rounded down |
 | `contract.gap_rule` | See below |
 | `contract.tariff` | `base_fee` pays for up to `commit_mbps`. The rest is rounded up to a multiple of `step_mbps`, and costs `price_per_mbps`. Only the last is required |
+| `contract.directions` | Optional. `higher_percentile` or `higher_sample`, to [bill the busier direction](#inbound-and-outbound) |
 | `links` | The links that are billed together, or just one |
 | `time_zone` | Where months start, such as `Europe/Amsterdam`. The default is UTC |
 | `months` | Each has a `month`, and may have the amount that was `invoiced`. The credit is against that amount, or else against the price of the samples as recorded |
-| `disputes` | Each has an `id`, `links`, a period `from` and up `to`, and a `remedy` |
+| `disputes` | Each has an `id`, `links`, a period `from` and up `to`, and a `remedy`. Under `directions`, it may have a `direction` |
 
 | Gap rule | A slot in which any link has no sample |
 |-|-|
@@ -65,6 +67,64 @@ refused unless some slot of its period has such a pair, which counts even if the
 Counters are taken to be 64 bits wide, and one that goes down to have been reset. A wrap or a reset
 can't be seen if the counter has passed its old value by the next reading, so **a 32-bit counter can
 give too low a rate above 114 Mbps.**
+
+## Inbound and outbound
+
+Under a contract with `directions`, the links are repaired and pooled in each direction separately.
+The bill is then for one direction in one slot.
+
+| Term | What's billed |
+|-|-|
+| `higher_percentile` | Each direction is ranked by itself, with its own gaps, stand-ins, excused slots and discards, and the higher rate is billed. If either has no rate, the month has no price, and the reason is the first such direction's, `in` before `out` |
+| `higher_sample` | Each slot counts as the higher of its two totals, and those are ranked. A slot that's excused in one direction counts as whatever the other has, even a gap, so it's only excused if both are. Otherwise a gap in either makes it a gap |
+
+A tie goes to `in`. Under `higher_sample`, the earliest slot with the billed rate is chosen first.
+
+An empty cell is a gap in that direction only, so a slot's two rates may be on separate rows.
+
+A dispute with a `direction`, `in` or `out`, changes only that one. Without it, an excuse or a shift
+applies to both, and a recovery is refused. A recovered sample's rate is still called `bps`. Two
+disputes only conflict if they share a direction, and each direction's overwritten sample counts as
+one. Credits and verdicts go by the month's one price.
+
+In [example/directions.json](example/directions.json), ten minutes of inbound traffic are excused.
+The inbound samples alone would promise 50.00, but the outbound traffic then sets the bill.
+
+    tmp/main example/directions.json example/directions.csv
+
+Each bill has a row for each direction. Only the billed one has a price, and one with no rate ends
+after `Excused`.
+
+    2026-03: credit 20.00
+
+    Bill       Direction  Missing  Excused  Ranked  Discarded  Set at                     Mbps  Price
+    original   in            8922        0       6          1  2026-03-01T00:05:00Z  80.000000  80.00
+    original   out           8922        0       6          1  2026-03-01T00:15:00Z  60.000000
+    corrected  in            8922        2       4          1  2026-03-01T00:10:00Z  30.000000
+    corrected  out           8922        0       6          1  2026-03-01T00:15:00Z  60.000000  60.00
+
+    Dispute  Direction  From                  To                    Verdict   Price alone  Price without
+    tests    in         2026-03-01T00:00:00Z  2026-03-01T00:10:00Z  decisive        60.00          80.00
+
+    Total credit: 20.00
+
+Under `higher_sample`, each bill has one row, with the direction that set it, or `-` if it has no price.
+
+    sed s/higher_percentile/higher_sample/ example/directions.json > tmp/case.json
+    tmp/main tmp/case.json example/directions.csv
+
+That prints:
+
+    2026-03: credit 25.00
+
+    Bill       Direction  Missing  Excused  Ranked  Discarded  Set at                     Mbps  Price
+    original   out           8922        0       6          1  2026-03-01T00:10:00Z  85.000000  85.00
+    corrected  out           8922        0       6          1  2026-03-01T00:15:00Z  60.000000  60.00
+
+    Dispute  Direction  From                  To                    Verdict   Price alone  Price without
+    tests    in         2026-03-01T00:00:00Z  2026-03-01T00:10:00Z  decisive        60.00          85.00
+
+    Total credit: 25.00
 
 ## Which disputes mattered
 
@@ -101,20 +161,33 @@ get the dispute's period first, from `period_to_repair(from, to)`, and pass it t
 `series_from_counters(polls, period)`, which refuses readings that say nothing about it.
 [example/demo.stet](example/demo.stet) is a whole program to start from, once you change its import.
 
+If the `Contract` has `directions`, list each link twice, as `Link { name, recorded, direction }` with
+`:inbound` and `:outbound`. A `Dispute` and its `Finding` have a `direction` too. A bill's `Charge` has
+the `direction` that set it, and `link_rates` has that direction's samples, in the order in which its
+links were listed. Under `higher_percentile`, `bill.rankings` has each direction's counts, slot and
+rate, and `bill.coverage` is that of the direction that was billed, or that had no rate.
+
 The time that it takes grows with the links times the disputes, and faster once there are thousands of
 disputes. A year of 20 links with 672 disputes takes the command about two seconds, and 160 MB.
+With `directions`, it takes about twice the time, and 260 MB.
 
 ## What's proved, and what's tested
 
-**Proved of what `Case.reopen` returns.** The first six hold for both bills: the original, with no
+**Proved of what `Case.reopen` returns.** The first eight hold for both bills: the original, with no
 dispute upheld, and the corrected one, with all of the case's.
 
-- The billed rate is the sum of one actual sample from each link, all in one slot of that month, and
-  no link is excused in that slot. A sample that was replaced by a recovery, moved away by a shift or
-  overwritten by one isn't an actual sample of its old slot, so it can't set the bill there.
-- Each slot has just the sample that the disputes give it. An excuse wins over a recovery, that over a
-  shifted sample, and that over a recorded one. The counts of measured, missing and excused slots are
-  exact.
+- The billed rate is the sum of one actual sample from each link, all in one direction and one slot of
+  that month, and no link is excused in that direction and slot. A sample that was replaced by a
+  recovery, moved away by a shift or overwritten by one isn't an actual sample of its old slot, so it
+  can't set the bill there.
+- Each slot has just the sample that the disputes for its direction give it. An excuse wins over a
+  recovery, that over a shifted sample, and that over a recorded one. The counts of measured, missing
+  and excused slots are exact.
+- Under `directions`, what's ranked and billed is as the term says, and a tie goes to `in`. Under
+  `higher_percentile`, each direction's own counts, slot and rate are exact too.
+- A missing direction is never taken to be the lower one. A price under `higher_percentile` needs a rate
+  in both, and one under `higher_sample` is set in a slot with no gap in either. Under `refuse`, a gap in
+  either leaves no price.
 - Every measured total is ranked, and each gap is treated as the contract's gap rule says. A stand-in
   is a copy of a measured total, so a gap never becomes a made-up zero.
 - Exactly the contract's share of the ranked rates is discarded, and the highest left is billed. The
@@ -126,12 +199,14 @@ dispute upheld, and the corrected one, with all of the case's.
 - Each dispute that touches the month has one finding, whose two prices and verdict are as described
   above. The disputes that mattered in a month give it the same price as all of the case's do, and no
   `joint` one could be dropped from them.
-- The order of the links and the disputes changes neither price.
+- The order of the links and the disputes changes neither price, and nor does swapping inbound and
+  outbound in all of them.
 
 **Proved of the parts around it:**
 
-- `Case.new` accepts a case unless it has no link, repeats a link or an id, or has a dispute that
-  can't be used or that conflicts with another.
+- `Case.new` accepts a case unless it has no link, repeats a link or an id, has a link without just
+  the directions that the contract bills, or has a dispute that can't be used or that conflicts with
+  another.
 - A link's samples are refused only if two give one slot different rates. Otherwise all are kept, and
   their order and any repeats make no difference.
 - `slots.nearest` gives the nearest slot, and `Period.covering` just the slots that a period touches.
@@ -156,9 +231,11 @@ and end before the report's text. `stet prove --list-claims` prints them.
 
 **Only tested, against a plain model on generated cases:** the count of overwritten samples, and which
 counter readings give a sample or contradict each other. A model also checks the bills, credits,
-findings and disputes that reach outside, in case a claim misstates its rule.
+findings and disputes that reach outside, under each term and without one, in case a claim misstates its
+rule. That swapping the directions changes no verdict is only tested too, on the same cases.
 
 **Only tested, by examples:** reading the files (including that each row and recovered sample is put in
-its nearest slot, which links are refused, and the defaults), that a shift or a recovery with usable
-times is accepted, where a month starts and ends, which of several equivalent disputes is kept, that
-the command gives each month its own period and invoice, the report's text, and the exit codes.
+its nearest slot and its own direction, which links are refused, and the defaults), that a shift or a
+recovery with usable times is accepted, where a month starts and ends, which of several equivalent
+disputes is kept, that the command gives each month its own period and invoice, the report's text, and
+the exit codes.

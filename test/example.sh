@@ -12,6 +12,14 @@ rate=$(awk -F, '$2 ~ /^2026-03/ { sum[$2] += $3 } END { for (t in sum) printf "%
   samples.csv | LC_ALL=C sort -rn | sed -n 447p)
 grep -q "^original .* $rate " report.txt
 
+# README.md shows the whole report for each term of the example with directions.
+sed -n '/^## Inbound/,/^## Which/p' "$example/../README.md" \
+  | sed -n '/^    2026-03: /,/^    Total credit: /{s/^    //;p;}' > shown.txt
+for term in higher_percentile higher_sample; do
+  sed "s/higher_percentile/$term/" "$example/directions.json" > case.json
+  "$PROGRAM" case.json "$example/directions.csv"
+done | diff shown.txt -
+
 # A report that can't be written isn't a success.
 if [ -w /dev/full ]; then
   status=0

@@ -44,3 +44,17 @@ test "$(grep -c ': credit 900.00$' report.txt)" = 12
 test "$(grep -c ' decisive ' report.txt)" = 12
 test "$(grep -c ' no_effect ' report.txt)" = 660
 grep -qx 'Total credit: 10800.00' report.txt
+
+# With those as the inbound rates, link 1 also sends 300 Mbps more than the rest, which limits the credit.
+awk -F, 'NR == 1 { print "link,time,in_bps,out_bps"; next }
+  { printf "%s,%d\n", $0, 1e8 - int(rand() * 40000) + ($1 == 1 ? 3e8 : 0) }' samples.csv > two_way.csv
+for term in higher_percentile higher_sample; do
+  sed -e "s/\"gap_rule\"/\"directions\": \"$term\", &/" -e 's/"excuse"/&, "direction": "in"/' \
+    case.json > "$term.json"
+  "$PROGRAM" "$term.json" two_way.csv > report.txt
+  test "$(grep -c '^original  *in .* 2900.00$' report.txt)" = 12
+  test "$(grep -c '^corrected  *out .* 2300.00$' report.txt)" = 12
+  test "$(grep -c ' in .* decisive ' report.txt)" = 12
+  test "$(grep -c ' both .* no_effect ' report.txt)" = 660
+  grep -qx 'Total credit: 7200.00' report.txt
+done

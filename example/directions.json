@@ -1,0 +1,17 @@
+{
+  "contract": {
+    "percentile": 75,
+    "gap_rule": "skip",
+    "tariff": {"price_per_mbps": 1},
+    "directions": "higher_percentile"
+  },
+  "links": ["a"],
+  "months": [{"month": "2026-03"}],
+  "disputes": [
+    {
+      "id": "tests", "links": ["a"], "direction": "in",
+      "from": "2026-03-01T00:00:00Z", "to": "2026-03-01T00:10:00Z",
+      "remedy": "excuse"
+    }
+  ]
+}
