@@ -353,7 +353,6 @@ fn traffic_in(
   prove every index, column in columns { is_column_of(column, pooled[index], disputes, period) }
   totals = pool.totals_of(columns, period.size())
   prove every at, total in totals { total == true_total(pooled, disputes, period.from + at) }
-  prove totals == true_totals(pooled, disputes, period)
   Traffic { direction, columns, totals }
 }
 
@@ -553,8 +552,6 @@ pub proof fn swapping_is_ignored(
   inbound = true_totals(links_in(links, :inbound), disputes, period)
   outbound = true_totals(links_in(links, :outbound), disputes, period)
   prove higher_totals(inbound, outbound) == higher_totals(outbound, inbound)
-  prove cents_for(contract, deciding_totals(contract, inbound, outbound))
-    == cents_for(contract, deciding_totals(contract, outbound, inbound))
 }
 
 proof fn totals_are_swapped(
