@@ -2,7 +2,12 @@
 
 ## Open questions about the spec
 
-None.
+- **Under `idle`, what's owed if every sample is discarded, so that the highest slot left is idle?** At
+  percentile 95, that takes 95% of the ranked slots to be excused. For now the month has no price, as
+  when all of it is excused. Billing the idle slot as zero would break rules 1 and 4, and billing the
+  quietest sample would break rules 2 and 13.
+- **If that happens to just one direction under `higher_percentile`, should the other be billed?** For
+  now it isn't. That direction has no rate, and a price needs a rate in both.
 
 ## Rules that must always hold
 
@@ -24,6 +29,8 @@ None.
     outbound, and is never from a direction that's excused in that slot.
 11. A missing direction follows my gap rule. It's never taken as zero, or assumed to be the lower one.
 12. Swapping inbound and outbound in all my samples and disputes changes no price or verdict.
+13. Under `idle`, in a month that has no gaps without it, an excuse never raises my price.
+14. A contract without `excuse_rule` gets the same answers and report as one with `skip`.
 
 ## Other rules that a user would notice
 
@@ -32,8 +39,10 @@ None.
 - Rows for other links are checked and then ignored. A listed link with no rows at all is refused.
 - White space around a link is any of Unicode's, such as a no-break space. A zero-width space isn't
   one of those, so a name that has one is another link's.
-- Excused slots leave the count that's ranked. Fewer slots means fewer discarded, so excusing quiet
-  hours can *raise* a bill. The credit is then negative.
+- Under the excuse rule `skip`, excused slots leave the count that's ranked. Fewer slots means fewer
+  discarded, so excusing quiet hours can *raise* a bill. The credit is then negative.
+- Under `idle`, each slot that's counted as excused is ranked once, below every other slot, even a
+  measured zero. That includes a slot that has no sample. An idle slot never stands in for a gap.
 - One excused or missing link makes its pool's whole slot excused or missing, in that direction.
 - A rate column that the contract doesn't use, such as `bps` under `directions`, isn't read or checked.
 - Under `higher_percentile`, excusing all of one direction's month leaves it with no rate, and so the
