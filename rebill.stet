@@ -25,6 +25,7 @@ pub type Contract = billing.Contract
 pub type Percent = ranking.Percent
 pub type Percentile = ranking.Percentile
 pub type GapRule = gaps.GapRule
+pub type ExcuseRule = billing.ExcuseRule
 pub type DirectionRule = directions.DirectionRule
 pub type Tariff = tariff.Tariff
 pub type Money = tariff.Money

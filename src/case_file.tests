@@ -136,3 +136,16 @@ test "an unknown value of either is refused" {
   expect refusal(`"excuse"`, "\"excuse\", \"direction\": \"{each("both", "inbound", "IN", "")}\"")
     == `"disputes[0].direction": must be in or out`
 }
+
+test "the excuse rule is read, and is skip unless it's given" {
+  expect parse(valid).contract.excuse_rule == :skip
+
+  rule = each(rebill.ExcuseRule.all)
+  expect parse(valid.replace("95", "95, \"excuse_rule\": \"{rule.name}\"")).contract.excuse_rule
+    == rule
+}
+
+test "any other excuse rule is refused" {
+  expect refusal("95", "95, \"excuse_rule\": \"{each("zero", "Idle", "")}\"")
+    == `"contract.excuse_rule": must be skip or idle`
+}

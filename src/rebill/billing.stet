@@ -9,12 +9,17 @@ import ./samples { Link, Rate }
 import ./slots { Period, Slot }
 import ./tariff { Price, Tariff }
 
+pub type ExcuseRule =
+  | skip  // An excused slot isn't ranked.
+  | idle  // An excused slot is ranked as idle time, below every other slot.
+
 // The first three have no defaults, since a guess at any would change the price unnoticed.
 pub data Contract {
   percentile: Percentile,
   gap_rule: GapRule,
   tariff: Tariff,
   directions: DirectionRule? = none,  // Without this, a sample is one rate and has no direction.
+  excuse_rule: ExcuseRule = :skip,
 }
 
 // How many of the pool's slots are of each kind.
@@ -25,11 +30,12 @@ pub data Charge {
   slot: Slot,  // The earliest slot whose total is the billed rate.
   link_rates: List<Rate>,  // The samples in that slot, in the order of that direction's links.
   rate: Rate,
-  ranked: Size,  // This includes the stand-ins for gaps.
+  ranked: Size,  // This includes the stand-ins for gaps, and any idle slots.
   discarded: Size,
   price: Price,
 }
 
+// Under `idle`, there are also no samples once all of them are discarded.
 pub table Unpriced | reason: Str {
   has_gaps         | "the gap rule refuses a month with missing samples"
   no_samples       | "there are no samples to rank"
@@ -101,33 +107,40 @@ spec fn higher_totals(inbound: [Total], outbound: [Total]) -> [Total] {
   range_list(0, inbound.size).map(at => higher_total(inbound[at], outbound[at]))
 }
 
+// How many of these totals the contract ranks as idle time.
+spec fn idle_in(contract: Contract, totals: [Total]) -> Int {
+  if contract.excuse_rule is :idle { totals.count(total => total is :excused) } else { 0 }
+}
+
+// The highest rate that's left once the contract's share of these totals is discarded, if any is.
+spec fn rate_left(contract: Contract, totals: [Total]) -> i128? {
+  rates = gaps.ranked_rates(totals, contract.gap_rule, totals.size)
+  ranking.rate_at_rank(rates, contract.percentile, idle_in(contract, totals))
+}
+
 // Why the contract gives these totals no rate, or none if it gives one.
 spec fn why_unrated(contract: Contract, totals: [Total]) -> Unpriced? {
   if contract.gap_rule is :refuse and totals.has(:missing) { return :has_gaps }
-  rates = gaps.ranked_rates(totals, contract.gap_rule, totals.size)
-  rate = ranking.rate_at_rank(rates, contract.percentile) else return :no_samples
+  rate = rate_left(contract, totals) else return :no_samples
   if rate > Int.max_value() { :too_large } else { none }
 }
 
 spec fn rate_for(contract: Contract, totals: [Total]) -> i128? {
   if why_unrated(contract, totals) is not none { return none }
-  rates = gaps.ranked_rates(totals, contract.gap_rule, totals.size)
-  ranking.rate_at_rank(rates, contract.percentile)
+  rate_left(contract, totals)
 }
 
 // Why the contract gives these totals no price, or none if it gives one.
 spec fn why_unpriced(contract: Contract, totals: [Total]) -> Unpriced? {
   if contract.gap_rule is :refuse and totals.has(:missing) { return :has_gaps }
-  rates = gaps.ranked_rates(totals, contract.gap_rule, totals.size)
-  rate = ranking.rate_at_rank(rates, contract.percentile) else return :no_samples
+  rate = rate_left(contract, totals) else return :no_samples
   if tariff.is_too_large(contract.tariff, rate) { :too_large } else { none }
 }
 
 // The price in cents that the contract gives these totals.
 pub spec fn cents_for(contract: Contract, totals: [Total]) -> Int? {
   if why_unpriced(contract, totals) is not none { return none }
-  rates = gaps.ranked_rates(totals, contract.gap_rule, totals.size)
-  tariff.exact_cents(contract.tariff, try ranking.rate_at_rank(rates, contract.percentile))
+  tariff.exact_cents(contract.tariff, try rate_left(contract, totals))
 }
 
 // True if the rank is what the contract makes of these totals, which are the period's.
@@ -136,8 +149,8 @@ spec fn is_rank_for(rank: Rank, contract: Contract, totals: [Total], period: Per
   match rank {
     :unrated(why) => why_unrated(contract, totals) == why
     :rated(peak) => rate_for(contract, totals) == peak.rate
-      and peak.ranked == rates.size
-      and peak.discarded == ranking.free_count(rates.size, contract.percentile)
+      and peak.ranked == rates.size + idle_in(contract, totals)
+      and peak.discarded == ranking.free_count(peak.ranked, contract.percentile)
       and ranking.is_highest_left(peak.rate, rates, peak.discarded)
       and totals.find_where(total => total == :measured(peak.rate)) == peak.slot - period.from
   }
@@ -154,8 +167,8 @@ spec fn is_outcome_for(
   match outcome {
     :unpriced(why) => why_unpriced(contract, totals) == why
     :priced(charge) => why_unpriced(contract, totals) is none
-      and charge.ranked == rates.size
-      and charge.discarded == ranking.free_count(rates.size, contract.percentile)
+      and charge.ranked == rates.size + idle_in(contract, totals)
+      and charge.discarded == ranking.free_count(charge.ranked, contract.percentile)
       and ranking.is_highest_left(charge.rate, rates, charge.discarded)
       and totals.find_where(total => total == :measured(charge.rate)) == charge.slot - period.from
       and charge.price.units == tariff.exact_cents(contract.tariff, charge.rate)
@@ -444,14 +457,16 @@ fn rank_of(contract: Contract, totals: [Total], period: Period) -> Rank {
   claim is_rank_for(result, contract, totals, period)
 
   rates = gaps.rates_to_rank(totals, contract.gap_rule) else return :unrated(:has_gaps)
-  billed = ranking.highest_left(rates, contract.percentile) else return :unrated(:no_samples)
+  idle = if contract.excuse_rule is :idle { totals.count(total => total is :excused) } else { 0 }
+  billed = ranking.highest_left(rates, contract.percentile, idle) else return :unrated(:no_samples)
   rate = Rate.of(billed) else return :unrated(:too_large)
   at = totals.find(:measured(billed)) else panic("every ranked rate was measured")
+  ranked = rates.size + idle
   :rated(Peak {
     slot: period.from + at,
     rate,
-    ranked: rates.size,
-    discarded: ranking.discard_count(rates.size, contract.percentile),
+    ranked,
+    discarded: ranking.discard_count(ranked, contract.percentile),
   })
 }
 

@@ -1,4 +1,4 @@
-import ./fixtures { contract_at, contract_by, dispute_on, link_with, only, two_way }
+import ./fixtures { contract_at, contract_by, dispute_on, link_with, only, two_way, with_idle }
 
 const four_slots = Period { from: 0, to: 4 }
 
@@ -124,4 +124,45 @@ test "a direction whose rate is too large has none, but one whose price is too l
   expect too_dear.rankings.all(found => found.rank is :rated(_))
   expect bill(contract, huge + two_way("b", [0], [none]), [], four_slots).outcome
     == :unpriced(:no_samples)
+}
+
+test "an idle slot is counted as excused and as ranked, even if it has no sample" {
+  links = [link_with("a", [each(99, 1, none), 20, 40, 30])]
+  expect bill(with_idle(contract_at(75)), links, [dispute_on("a", 0, 1, :excuse)], four_slots)
+    == Bill {
+      coverage: Coverage { measured: 3, missing: 0, excused: 1 },
+      outcome: :priced(Charge {
+        slot: 3,
+        link_rates: [30],
+        rate: 30,
+        ranked: 4,
+        discarded: 1,
+        price: 30,
+      }),
+    }
+}
+
+test "an idle slot doesn't stand in for a gap" {
+  contract = with_idle(contract_at(50, each(:previous, :quietest)))
+  links = [link_with("a", [3, 1, none, 7])]
+  expect bill(contract, links, [dispute_on("a", 1, 2, :excuse)], four_slots).outcome
+    is :priced(Charge { slot: 0, rate: 3, ranked: 4, discarded: 2, .. })
+}
+
+test "a period with only idle time left has no price, but one with a measured zero has" {
+  links = [link_with("a", [10, 20, 0, 40])]
+  contract = with_idle(contract_at(75))
+  expect bill(contract, links, [dispute_on("a", 0, 2, :excuse)], four_slots).outcome
+    is :priced(Charge { slot: 2, rate: 0, .. })
+  expect bill(contract, links, [dispute_on("a", 0, each(3, 4), :excuse)], four_slots).outcome
+    == :unpriced(:no_samples)
+}
+
+test "a direction with only idle time left has no rate" {
+  contract = with_idle(contract_by(:higher_percentile, 75))
+  links = two_way("a", [1, 2, 3, 4], [5, 6, 7, 8])
+  found = bill(contract, links, [only(:inbound, dispute_on("a", 0, 3, :excuse))], four_slots)
+  expect found.outcome == :unpriced(:no_samples)
+  expect found.rankings.map(ranking => ranking.rank)
+    == [:unrated(:no_samples), :rated(Peak { slot: 2, rate: 7, ranked: 4, discarded: 1 })]
 }

@@ -48,3 +48,5 @@ pub fn contract_by(
 ) -> Contract {
   Contract { ..contract_at(percentile, gap_rule), directions: rule }
 }
+
+pub fn with_idle(contract: Contract) -> Contract { Contract { ..contract, excuse_rule: :idle } }

@@ -26,29 +26,33 @@ pub spec fn free_count(count: Int, percentile: Percentile) -> Int {
   count * (1_000_000 - percentile.units) / 1_000_000
 }
 
-// The rate that the contract bills, or none if there are no rates.
-pub spec fn rate_at_rank(rates: [i128], percentile: Percentile) -> i128? {
-  rates.first_where(rate => is_highest_left(rate, rates, free_count(rates.size, percentile)))
+// The rate that the contract bills if `idle` slots rank below these rates, or none if no rate is
+// left.
+pub spec fn rate_at_rank(rates: [i128], percentile: Percentile, idle: Int) -> i128? {
+  rates.first_where(rate => is_highest_left(rate, rates, free_count(rates.size + idle, percentile)))
 }
 
-// Discards the busiest rates and returns the highest one left, or none if there are no rates.
-pub fn highest_left(rates: [i128], percentile: Percentile) -> i128? {
-  claim result == rate_at_rank(rates, percentile)
-  claim (result is none) == rates.is_empty()
+// Discards the busiest rates and returns the highest one left, or none if no rate is left. The
+// `idle` slots rank below every rate, and have none of their own.
+pub fn highest_left(rates: [i128], percentile: Percentile, idle: Size = 0) -> i128? {
+  claim result == rate_at_rank(rates, percentile, idle)
+  claim (result is none) == (free_count(rates.size + idle, percentile) >= rates.size)
+  claim if idle == 0 { (result is none) == rates.is_empty() }
   claim if result is some(rate) { rates.has(rate) }
   claim if result is some(rate) {
-    is_highest_left(rate, rates, discard_count(rates.size, percentile))
+    is_highest_left(rate, rates, discard_count(rates.size + idle, percentile))
   }
 
-  if rates.is_empty() { return none }
+  discarded = discard_count(rates.size + idle, percentile)
+  if discarded >= rates.size { return none }
   ascending = rates.sorted()
-  at = rates.size - 1 - discard_count(rates.size, percentile)
-  proof only_one_rate_has_the_rank(ascending[at], rates, percentile)
+  at = rates.size - 1 - discarded
+  proof only_one_rate_has_the_rank(ascending[at], rates, percentile, idle)
   ascending[at]
 }
 
-proof fn only_one_rate_has_the_rank(rate: i128, rates: [i128], percentile: Percentile) {
-  require rates.has(rate), is_highest_left(rate, rates, free_count(rates.size, percentile))
+proof fn only_one_rate_has_the_rank(rate: i128, rates: [i128], percentile: Percentile, idle: Int) {
+  require rates.has(rate), is_highest_left(rate, rates, free_count(rates.size + idle, percentile))
 
-  claim rate_at_rank(rates, percentile) == rate
+  claim rate_at_rank(rates, percentile, idle) == rate
 }

@@ -24,3 +24,14 @@ test "rates that tie are discarded one at a time" {
 }
 
 test "no rates have no percentile" { expect highest_left([], 95) is none }
+
+test "idle slots add to the count, and rank below every rate" {
+  expect highest_left([10, 40, 20, 30], 50, idle: 1) == 20
+  expect highest_left([10, 40, 20, 30], 50, idle: 2) == 10
+  expect highest_left([0], 100, idle: 9) == 0
+}
+
+test "an idle slot has no rate to bill" {
+  expect highest_left([10, 40, 20, 30], 50, idle: 4) is none
+  expect highest_left([], 100, idle: 1) is none
+}
