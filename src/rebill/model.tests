@@ -1,7 +1,7 @@
 // Compares the library with a slow, plain model, on small pools with many overlapping disputes. The
 // model is written from SPEC.md and NOTES.md, and uses the library's types but none of its code.
 import random
-import ./billing { Bill, Contract, Coverage }
+import ./billing { Bill, Contract, Coverage, ExcuseRule }
 import ./directions { Direction, DirectionRule }
 import ./disputes { Dispute, Remedy }
 import ./fixtures { series_from }
@@ -114,6 +114,9 @@ fn model_setter(case: Case) -> (Direction?, Int)? {
   none
 }
 
+// This is below every rate.
+const idle_time = -1
+
 fn ranked_rate(case: Case, totals: [Int?]) -> Int? {
   measured = totals.filter_map(total => total)
   var ranked = copy measured
@@ -129,11 +132,17 @@ fn ranked_rate(case: Case, totals: [Int?]) -> Int? {
     }
   }
 
+  // The month's slots that have no place in `totals` are the excused ones.
+  if case.contract.excuse_rule is :idle {
+    for _ in totals.size..12 { ranked.push(idle_time) }
+  }
+
   // The lowest rate that at least this share of the slots stay within.
   share = case.contract.percentile.units
-  ranked
+  lowest = try ranked
     .filter(rate => ranked.count(other => other <= rate) * 1_000_000 >= ranked.size * share)
     .min()
+  if lowest == idle_time { none } else { lowest }
 }
 
 // The generated tariffs charge a cent for each bit per second.
@@ -174,7 +183,7 @@ fn draw_dispute(edit rng: random.Rng, id: Str, names: [Text]) -> Dispute {
 
 const rules: List<DirectionRule?> = [none, :higher_percentile, :higher_sample]
 
-fn draw_case(seed: u32, rule: DirectionRule?) -> Case {
+fn draw_case(seed: u32, rule: DirectionRule?, excuse_rule: ExcuseRule) -> Case {
   directions: List<Direction?> = if rule is none { [none] } else { [:inbound, :outbound] }
   var rng = random.new(seed), links = List<Link>(), disputes = List<Dispute>()
   names = List.filled_by(1 + rng.below(3), at => "link {at}")
@@ -202,7 +211,7 @@ fn draw_case(seed: u32, rule: DirectionRule?) -> Case {
 
   percentile = Percent.units(25_000 * (1 + rng.below(40)))
   gap_rule = GapRule.all[rng.below(GapRule.all.size)]
-  Case(Contract { percentile, gap_rule, tariff, directions: rule }, links, disputes)
+  Case(Contract { percentile, gap_rule, tariff, directions: rule, excuse_rule }, links, disputes)
 }
 
 fn billed_rate(bill: Bill) -> Int? {
@@ -210,7 +219,7 @@ fn billed_rate(bill: Bill) -> Int? {
 }
 
 test "bills and credits match the model" (seed: u32) {
-  case = draw_case(seed, each(rules))
+  case = draw_case(seed, each(rules), each(ExcuseRule.all))
   result = case.reopen(month)
   expect billed_rate(result.original) == model_rate(case, [])
   expect billed_rate(result.corrected) == model_rate(case, case.disputes)
@@ -236,7 +245,7 @@ test "bills and credits match the model" (seed: u32) {
 }
 
 test "the direction, the slot and the samples that set a bill match the model" (seed: u32) {
-  case = draw_case(seed, each(rules))
+  case = draw_case(seed, each(rules), each(ExcuseRule.all))
   outcome = case.reopen(month).corrected.outcome
   (direction, slot) = model_setter(case) else {
     expect outcome is :unpriced(_)
@@ -251,7 +260,7 @@ test "the direction, the slot and the samples that set a bill match the model" (
 }
 
 test "each direction's own rate matches the model" (seed: u32) {
-  case = draw_case(seed, :higher_percentile)
+  case = draw_case(seed, :higher_percentile, each(ExcuseRule.all))
   rankings = case.reopen(month).corrected.rankings
   expect rankings.map(ranking => ranking.direction) == [:inbound, :outbound]
   for ranking in rankings {
@@ -261,7 +270,7 @@ test "each direction's own rate matches the model" (seed: u32) {
 }
 
 test "swapping the directions changes no price or verdict" (seed: u32) {
-  case = draw_case(seed, each(DirectionRule.all))
+  case = draw_case(seed, each(DirectionRule.all), each(ExcuseRule.all))
   links = case.links.map(link => Link { ..link, direction: link.direction?.opposite() })
   disputes =
     case.disputes.map(dispute => Dispute { ..dispute, direction: dispute.direction?.opposite() })
@@ -274,7 +283,7 @@ test "swapping the directions changes no price or verdict" (seed: u32) {
 }
 
 test "the count of overwritten samples matches the model" (seed: u32) {
-  case = draw_case(seed, each(rules))
+  case = draw_case(seed, each(rules), each(ExcuseRule.all))
   var count = 0
   for slot in month.from..month.to {
     count += case.links.count(link => is_overwritten(link, case.disputes, slot))
@@ -284,7 +293,7 @@ test "the count of overwritten samples matches the model" (seed: u32) {
 }
 
 test "findings match the model" (seed: u32) {
-  case = draw_case(seed, each(rules))
+  case = draw_case(seed, each(rules), each(ExcuseRule.all))
   findings = case.reopen(month).findings
   original = model_cents(case, [])
   corrected = model_cents(case, case.disputes)
@@ -316,7 +325,7 @@ test "findings match the model" (seed: u32) {
 }
 
 test "any disputes can be added to until they win every period's price" (seed: u32, chosen: u8) {
-  case = draw_case(seed, each(rules))
+  case = draw_case(seed, each(rules), each(ExcuseRule.all))
   periods = [Period { from: 0, to: 4 }, month, Period { from: 16, to: slot_count }]
   var ids = List<Text>()
   for at, dispute in case.disputes {
@@ -345,7 +354,7 @@ fn reached_slots(dispute: Dispute) -> List<Int> {
 }
 
 test "the disputes that reach outside some periods match the model" (seed: u32, layout: u32) {
-  case = draw_case(seed, each(rules))
+  case = draw_case(seed, each(rules), each(ExcuseRule.all))
   var rng = random.new(layout), periods = List<Period>()
   for _ in 0..rng.below(5) {
     from = rng.below(slot_count)
@@ -362,7 +371,7 @@ test "the disputes that reach outside some periods match the model" (seed: u32, 
 }
 
 test "the order of links and disputes doesn't change the bill" (seed: u32, order: u32) {
-  case = draw_case(seed, each(rules))
+  case = draw_case(seed, each(rules), each(ExcuseRule.all))
   var rng = random.new(order), links = copy case.links, disputes = copy case.disputes
   rng.shuffle(edit links)
   rng.shuffle(edit disputes)
@@ -372,9 +381,10 @@ test "the order of links and disputes doesn't change the bill" (seed: u32, order
 
 test "the generated cases reach every verdict" {
   rule = each(rules)
+  excuse_rule = each(ExcuseRule.all)
   var seen = Set<Text>()
   for seed in 0..300 {
-    for finding in draw_case(u32(seed), rule).reopen(month).findings {
+    for finding in draw_case(u32(seed), rule, excuse_rule).reopen(month).findings {
       seen.add(finding.verdict.name)
     }
   }
