@@ -395,22 +395,26 @@ fn directed_json(id: Str, direction: Str?, from: Str, to: Str, remedy: Str = `"e
 
 fn tests_json(direction: Str?) -> Text { directed_json("tests", direction, "00:00", "00:10") }
 
-// Reopens March 2026, at percentile 75 and 1.00 for each Mbps.
+// Reopens March 2026, at 1.00 for each Mbps.
 fn run_march(
   term: Str?,
   disputes: [Text],
   samples: Str = two_way_csv,
   gap_rule: Str = "skip",
   links: Str = `["a"]`,
+  excuse_rule: Str? = none,
+  percentile: Int = 75,
 ) -> CommandResult {
   directions = if term is some(name) { ", \"directions\": \"{name}\"" } else { "" }
+  excuses = if excuse_rule is some(name) { ", \"excuse_rule\": \"{name}\"" } else { "" }
   write_file("samples", samples)
   write_file(
     "case",
     """
       \{
         "contract": \{
-          "percentile": 75, "gap_rule": "{gap_rule}", "tariff": \{"price_per_mbps": 1}{directions}
+          "percentile": {percentile}, "gap_rule": "{gap_rule}",
+          "tariff": \{"price_per_mbps": 1}{directions}{excuses}
         },
         "links": {links}, "months": [\{"month": "2026-03"}], "disputes": [{disputes.join(", ")}]
       }
@@ -643,5 +647,153 @@ test "without directions, a dispute can't name one, and the report has none" wit
     expect rows_of(result, "corrected") == ["8922 2 4 1 00:10 30.000000 30.00"]
     expect rows_of(result, "tests") == ["00:00 00:10 decisive 30.00 80.00"]
     expect summary_of(result) == "Total credit: 50.00\n"
+  })
+}
+
+// The rates of the first eight slots of March, in Mbps.
+const eight_in = [10, 20, 90, 80, 70, 30, 40, 60]
+const eight_out = [65, 55, 5, 5, 5, 75, 50, 15]
+
+// When this slot of March 2026 starts.
+fn march_time(slot: Int) -> Text {
+  hour = slot % 288 / 12
+  "2026-03-{(1 + slot / 288).zero_pad(2)}T{hour.zero_pad(2)}:{(slot % 12 * 5).zero_pad(2)}:00Z"
+}
+
+// Rows for the first slots of March, from rates in Mbps.
+fn march_rows(link: Str, rates: [Int]) -> Text {
+  List.filled_by(rates.size, at => "{link},{march_time(at)},{rates[at] * 1_000_000}\n").join("")
+}
+
+fn eight_csv() -> Text { "link,time,bps\n" + march_rows("a", eight_in) }
+
+fn two_way_eight_csv() -> Text {
+  rows = march_rows("a", eight_in).lines()
+  two_way_header
+    + List.filled_by(rows.size, at => "{rows[at]},{eight_out[at] * 1_000_000}\n").join("")
+}
+
+fn night_json() -> Text { directed_json("night", none, "00:00", "00:10") }
+
+fn peak_json(direction: Str?) -> Text { directed_json("tests", direction, "00:10", "00:15") }
+
+test "with no dispute, both excuse rules give the same bill" with scenarios {
+  excuse_rule = each("skip", "idle")
+  with_tool(() => {
+    expect rows_of(run_march(none, [], eight_csv(), excuse_rule: excuse_rule), "corrected")
+      == ["8920 0 8 2 00:20 70.000000 70.00"]
+  })
+}
+
+test "excusing quiet slots raises the bill under skip, which is the default" with scenarios {
+  with_tool(() => {
+    result = run_march(none, [night_json()], eight_csv(), excuse_rule: "skip")
+    expect rows_of(result, "corrected") == ["8920 2 6 1 00:15 80.000000 80.00"]
+    expect rows_of(result, "night") == ["00:00 00:10 decisive 80.00 70.00"]
+    expect summary_of(result) == "Total credit: -10.00\n"
+    expect run_march(none, [night_json()], eight_csv()) == result
+  })
+}
+
+test "excusing quiet slots costs nothing under idle" with scenarios {
+  expected = """
+    2026-03: credit 0.00
+
+    Bill       Missing  Excused  Ranked  Discarded  Set at                     Mbps  Price
+    original      8920        0       8          2  2026-03-01T00:20:00Z  70.000000  70.00
+    corrected     8920        2       8          2  2026-03-01T00:20:00Z  70.000000  70.00
+
+    Dispute  From                  To                    Verdict    Price alone  Price without
+    night    2026-03-01T00:00:00Z  2026-03-01T00:10:00Z  no_effect        70.00          70.00
+
+    Total credit: 0.00
+
+    """
+  with_tool(() => {
+    expect run_march(none, [night_json()], eight_csv(), excuse_rule: "idle")
+      == CommandResult { stdout: expected }
+  })
+}
+
+test "a busy slot that's idle frees another, whatever quiet ones are excused" with scenarios {
+  with_tool(() => {
+    expect summary_of(run_march(none, [peak_json(none)], eight_csv(), excuse_rule: "skip"))
+      == "Total credit: 0.00\n"
+
+    alone = run_march(none, [peak_json(none)], eight_csv(), excuse_rule: "idle")
+    expect rows_of(alone, "corrected") == ["8920 1 8 2 00:35 60.000000 60.00"]
+    expect summary_of(alone) == "Total credit: 10.00\n"
+
+    both = run_march(none, [peak_json(none), night_json()], eight_csv(), excuse_rule: "idle")
+    expect rows_of(both, "corrected") == ["8920 3 8 2 00:35 60.000000 60.00"]
+    expect rows_of(both, "tests") == ["00:10 00:15 decisive 60.00 70.00"]
+    expect rows_of(both, "night") == ["00:00 00:10 no_effect 70.00 60.00"]
+    expect summary_of(both) == "Total credit: 10.00\n"
+  })
+}
+
+test "a slot is idle once, however many disputes or links excuse it" with scenarios {
+  pool = `["a", "b"]`
+  samples = eight_csv() + march_rows("b", [5; 8])
+  night = dispute_json("night", "02-28T23:00", "03-01T00:10", `"excuse"`)
+  again = directed_json("again", none, "00:00", "00:10").replace(`["a"]`, pool)
+  with_tool(() => {
+    result = run_march(none, [night, again], samples, links: pool, excuse_rule: "idle")
+    expect rows_of(result, "original") == ["8920 0 8 2 00:20 75.000000 75.00"]
+    expect rows_of(result, "corrected") == ["8920 2 8 2 00:20 75.000000 75.00"]
+    expect rows_of(result, "night") == ["2026-02-28T23:00 00:10 no_effect 75.00 75.00"]
+    expect rows_of(result, "again") == ["00:00 00:10 no_effect 75.00 75.00"]
+    expect summary_of(result) == "{outside_heading}\nnight\n\nTotal credit: 0.00\n"
+  })
+}
+
+test "a whole month keeps its 446 discards under idle" with scenarios {
+  samples = "link,time,bps\n" + march_rows("a", List.filled_by(8928, at => at + 1))
+  first_days = dispute_json("tests", "03-01T00:00", "03-06T00:00", `"excuse"`)
+  last_day = dispute_json("tests", "03-31T00:00", "04-01T00:00", `"excuse"`)
+  (dispute, excuse_rule, counts, credit) = each(
+    (first_days, "skip", "0 1440 7488 374 ", "-72.00"),
+    (first_days, "idle", "0 1440 8928 446 ", "0.00"),
+    (last_day, "skip", "0 288 8640 432 ", "274.00"),
+    (last_day, "idle", "0 288 8928 446 ", "288.00"),
+  )
+  with_tool(() => {
+    result = run_march(none, [dispute], samples, "refuse", excuse_rule: excuse_rule, percentile: 95)
+    expect rows_of(result, "original")[0].ends_with(" 8482.00")
+    expect rows_of(result, "corrected")[0].starts_with(counts)
+    expect summary_of(result) == "Total credit: {credit}\n"
+  })
+}
+
+test "under the higher percentile, each direction has its own idle slots" with scenarios {
+  with_tool(() => {
+    result = run_march(by_percentile, [peak_json("in")], two_way_eight_csv(), excuse_rule: "idle")
+    expect rows_of(result, "corrected")
+      == ["in 8920 1 8 2 00:35 60.000000 60.00", "out 8920 0 8 2 00:05 55.000000"]
+    expect summary_of(result) == "Total credit: 10.00\n"
+  })
+}
+
+test "under the higher sample, a slot is only idle if both directions are excused" with scenarios {
+  samples = two_way_eight_csv()
+  with_tool(() => {
+    one = run_march(by_sample, [peak_json("in")], samples, excuse_rule: "idle")
+    expect rows_of(one, "corrected") == ["in 8920 0 8 2 00:20 70.000000 70.00"]
+    expect summary_of(one) == "Total credit: 5.00\n"
+
+    both = run_march(by_sample, [peak_json(none)], samples, excuse_rule: "idle")
+    expect rows_of(both, "corrected") == ["in 8920 1 8 2 00:20 70.000000 70.00"]
+    expect summary_of(both) == "Total credit: 5.00\n"
+
+    skipped = run_march(by_sample, [peak_json(none)], samples, excuse_rule: "skip")
+    expect rows_of(skipped, "corrected") == ["out 8920 1 7 1 00:25 75.000000 75.00"]
+    expect summary_of(skipped) == "Total credit: 0.00\n"
+  })
+}
+
+test "an unknown excuse rule is refused" with scenarios {
+  with_tool(() => {
+    expect run_march(none, [], eight_csv(), excuse_rule: "zero")
+      == refused(`in the case: "contract.excuse_rule": must be skip or idle`)
   })
 }
