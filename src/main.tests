@@ -797,3 +797,19 @@ test "an unknown excuse rule is refused" with scenarios {
       == refused(`in the case: "contract.excuse_rule": must be skip or idle`)
   })
 }
+
+test "a month with only idle time left has no price, and the report says why" with scenarios {
+  term = each<Str?>(none, by_percentile, by_sample)
+  samples = if term is none { eight_csv() } else { two_way_eight_csv() }
+  (until, reason) = each(
+    ("00:30", "every sample is discarded, and only idle time is left"),
+    ("00:40", "there are no samples to rank"),
+  )
+  outage = directed_json("outage", none, "00:00", until)
+  with_tool(() => {
+    result = run_march(term, [outage], samples, excuse_rule: "idle")
+    expect result.exit_code == 1
+    expect result.stdout.contains("No corrected price: {reason}.\n")
+    expect result.stdout.ends_with("Total credit: unknown\n")
+  })
+}

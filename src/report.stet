@@ -133,10 +133,8 @@ fn peak_cells(peak: Peak) -> List<Text> {
 
 fn notes(reopened: Rebill) -> Text {
   var lines = ""
-  if reopened.original.outcome is :unpriced(why) { lines.add("No original price: {why.reason}.\n") }
-  if reopened.corrected.outcome is :unpriced(why) {
-    lines.add("No corrected price: {why.reason}.\n")
-  }
+  if why_unpriced(reopened.original) is some(why) { lines.add("No original price: {why}.\n") }
+  if why_unpriced(reopened.corrected) is some(why) { lines.add("No corrected price: {why}.\n") }
 
   if reopened.invoiced is some(invoiced) and reopened.original.price() != invoiced {
     lines.add(
@@ -150,6 +148,15 @@ fn notes(reopened: Rebill) -> Text {
   }
 
   lines
+}
+
+fn why_unpriced(bill: Bill) -> Text? {
+  :unpriced(why) = bill.outcome else return none
+  if why is :no_samples and bill.coverage.measured > 0 {
+    return "every sample is discarded, and only idle time is left"
+  }
+
+  why.reason
 }
 
 fn finding_table(findings: [Finding], has_directions: Bool) -> Text {
