@@ -112,3 +112,18 @@ pub fn rates_to_rank(totals: [Total], rule: GapRule) -> List<i128>? {
 
   rates
 }
+
+// With no gaps, just the measured totals are ranked.
+pub proof fn ranked_without_gaps(totals: [Total], rule: GapRule, limit: Int) {
+  require not totals.has(:missing)
+
+  spec rates = ranked_rates(totals, rule, totals.size)
+
+  claim rates.size + totals.count(total => total is :excused) == totals.size
+  claim rates.count(rate => rate > limit)
+    == totals.count(total => total is :measured(rate) and rate > limit)
+
+  prove every count in 0..=totals.size {
+    ranked_rates(totals, rule, count) == measured_in(totals[..count])
+  }
+}

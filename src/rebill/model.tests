@@ -391,3 +391,26 @@ test "the generated cases reach every verdict" {
 
   expect seen.size == 5
 }
+
+test "under idle, an excuse never raises the price of a month with no gaps" (seed: u32) {
+  drawn = draw_case(seed, each(rules), :idle)
+  var rng = random.new(seed)
+  links = drawn.links.map(link => Link {
+    ..link,
+    recorded: series_from(0, List.filled_by(slot_count, _ => rng.below(9))),
+  })
+
+  for excuse in drawn.disputes.filter(dispute => dispute.remedy is :excuse) {
+    others = drawn.disputes.filter(dispute => dispute.id != excuse.id)
+    before = Case(drawn.contract, links, others).reopen(month).corrected
+    if before.coverage.missing > 0 or before.rankings.any(one => one.coverage.missing > 0) {
+      continue
+    }
+
+    price_before = before.price() else continue
+    match Case(drawn.contract, links, drawn.disputes).reopen(month).corrected.outcome {
+      :priced(charge) => { expect charge.price <= price_before }
+      :unpriced(why) => { expect why == :no_samples }
+    }
+  }
+}

@@ -288,3 +288,15 @@ pub proof fn same_reading_if_swapped(link: Link, a: [Dispute], b: [Dispute], slo
     last_shifted(link, a[..count], slot) == last_shifted(link.swapped(), b[..count], slot)
   }
 }
+
+pub proof fn excuse_changes_nothing_else(
+  link: Link,
+  disputes: [Dispute],
+  excuse: Dispute,
+  slot: Int,
+) {
+  require excuse.remedy is :excuse
+
+  claim true_reading(link, disputes + [excuse], slot)
+    == if excuses(excuse, link, slot) { :excused } else { true_reading(link, disputes, slot) }
+}

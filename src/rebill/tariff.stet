@@ -49,8 +49,9 @@ pub fn Tariff.price(self, rate: Rate) -> Price? {
   Money.units(try cents.checked_add(@base_fee.units))
 }
 
-pub proof fn lower_rate_never_costs_more(tariff: Tariff, lower: Rate, higher: Rate) {
+pub proof fn lower_rate_never_costs_more(tariff: Tariff, lower: Int, higher: Int) {
   require lower <= higher
 
   claim exact_cents(tariff, lower) <= exact_cents(tariff, higher)
+  claim if is_too_large(tariff, lower) { is_too_large(tariff, higher) }
 }
