@@ -647,7 +647,6 @@ pub proof fn idle_excuse_costs_nothing(
       true_totals(links_in(links, :outbound), disputes, period),
     )
   } else {
-    prove is_no_busier(after, before)
     idle_rate_is_no_higher(contract, after, before)
   }
 
@@ -697,19 +696,5 @@ proof fn idle_rate_is_no_higher(contract: Contract, after: [Total], before: [Tot
     discarded = ranking.free_count(after.size, contract.percentile)
     prove ranking.is_highest_left(lower, rates_after, discarded)
     prove ranking.is_highest_left(higher, rates_before, discarded)
-    prove discarded < rates_after.count(rate => rate > lower - 1)
-    if lower > higher { no_more_above(after, before, lower - 1, higher) }
-  }
-}
-
-proof fn no_more_above(after: [Total], before: [Total], high: Int, low: Int) {
-  require is_no_busier(after, before), low <= high
-
-  claim after.count(total => total is :measured(rate) and rate > high)
-    <= before.count(total => total is :measured(rate) and rate > low)
-
-  prove every count in 0..=after.size {
-    after[..count].count(total => total is :measured(rate) and rate > high)
-      <= before[..count].count(total => total is :measured(rate) and rate > low)
   }
 }

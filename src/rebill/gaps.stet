@@ -122,8 +122,4 @@ pub proof fn ranked_without_gaps(totals: [Total], rule: GapRule, limit: Int) {
   claim rates.size + totals.count(total => total is :excused) == totals.size
   claim rates.count(rate => rate > limit)
     == totals.count(total => total is :measured(rate) and rate > limit)
-
-  prove every count in 0..=totals.size {
-    ranked_rates(totals, rule, count) == measured_in(totals[..count])
-  }
 }
