@@ -45,6 +45,12 @@ test "$(grep -c ' decisive ' report.txt)" = 12
 test "$(grep -c ' no_effect ' report.txt)" = 660
 grep -qx 'Total credit: 10800.00' report.txt
 
+# Under idle, the credit is the same, and each 31-day month still ranks all of its slots.
+sed 's/"gap_rule"/"excuse_rule": "idle", &/' case.json > idle.json
+"$PROGRAM" idle.json samples.csv > report.txt
+test "$(grep -c '^corrected .* 576  *8928  *446 ' report.txt)" = 7
+grep -qx 'Total credit: 10800.00' report.txt
+
 # With those as the inbound rates, link 1 also sends 300 Mbps more than the rest, which limits the credit.
 awk -F, 'NR == 1 { print "link,time,in_bps,out_bps"; next }
   { printf "%s,%d\n", $0, 1e8 - int(rand() * 40000) + ($1 == 1 ? 3e8 : 0) }' samples.csv > two_way.csv
