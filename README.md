@@ -37,6 +37,7 @@ A row whose link is empty, or begins or ends with white space, is refused, which
 | `contract.gap_rule` | See below |
 | `contract.tariff` | `base_fee` pays for up to `commit_mbps`. The rest is rounded up to a multiple of `step_mbps`, and costs `price_per_mbps`. Only the last is required |
 | `contract.directions` | Optional. `higher_percentile` or `higher_sample`, to [bill the busier direction](#inbound-and-outbound) |
+| `contract.excuse_rule` | Optional. `skip`, the default, or `idle`, for [how excused time is ranked](#excused-time) |
 | `links` | The links that are billed together, or just one |
 | `time_zone` | Where months start, such as `Europe/Amsterdam`. The default is UTC |
 | `months` | Each has a `month`, and may have the amount that was `invoiced`. The credit is against that amount, or else against the price of the samples as recorded |
@@ -51,7 +52,7 @@ A row whose link is empty, or begins or ends with white space, is refused, which
 
 | Remedy | Meaning |
 |-|-|
-| `"excuse"` | The period isn't ranked |
+| `"excuse"` | The period can't set the bill. It isn't ranked, or [ranks as idle time](#excused-time) |
 | `{"shift_minutes": 60}` | The samples recorded in the period's slots were really taken this much later, or earlier if it's negative |
 | `{"recover_samples": [{"time": …, "bps": …}]}` | These replace all of the period's samples, and any slot without one is a gap. So an empty list strikes the period out |
 | `{"recover_counters": [{"time": …, "octets": …}]}` | The same, from raw counter readings. A slot in which the counter went down is a gap |
@@ -67,6 +68,23 @@ refused unless some slot of its period has such a pair, which counts even if the
 Counters are taken to be 64 bits wide, and one that goes down to have been reset. A wrap or a reset
 can't be seen if the counter has passed its old value by the next reading, so **a 32-bit counter can
 give too low a rate above 114 Mbps.**
+
+## Excused time
+
+| Excuse rule | A slot that's counted as excused |
+|-|-|
+| `skip` | isn't ranked. Fewer slots are then discarded, so excusing quiet hours can raise the price |
+| `idle` | stays in the ranking as idle time, below every other slot. It counts once in `Excused` and once in `Ranked`, so the share that's discarded is worked out from a count that includes it |
+
+Say that four quiet hours are excused on each night of March, at percentile 95. `skip` ranks 7440 slots
+and discards 372, while `idle` ranks all 8928 and discards 446.
+
+Under `higher_percentile`, each direction has its own idle slots. Under `higher_sample`, only a slot
+that's excused in both directions is idle.
+
+An idle slot has no rate, so it never sets the bill or stands in for a gap. **If so much is excused that
+every sample is discarded and only idle time is left, the month has no price.** Under
+`higher_percentile`, that's so even if it happens in just one direction.
 
 ## Inbound and outbound
 
@@ -161,6 +179,9 @@ get the dispute's period first, from `period_to_repair(from, to)`, and pass it t
 `series_from_counters(polls, period)`, which refuses readings that say nothing about it.
 [example/demo.stet](example/demo.stet) is a whole program to start from, once you change its import.
 
+For idle time, give the `Contract` `excuse_rule: :idle`. A bill with only idle time left is unpriced
+with `:no_samples`, though its `coverage` may count measured slots.
+
 If the `Contract` has `directions`, list each link twice, as `Link { name, recorded, direction }` with
 `:inbound` and `:outbound`. A `Dispute` and its `Finding` have a `direction` too. A bill's `Charge` has
 the `direction` that set it, and `link_rates` has that direction's samples, in the order in which its
@@ -190,10 +211,11 @@ dispute upheld, and the corrected one, with all of the case's.
   either leaves no price.
 - Every measured total is ranked, and each gap is treated as the contract's gap rule says. A stand-in
   is a copy of a measured total, so a gap never becomes a made-up zero.
-- Exactly the contract's share of the ranked rates is discarded, and the highest left is billed. The
-  earliest slot with that rate is named.
+- Exactly the contract's share of the ranked slots is discarded, and the highest left is billed. The
+  earliest slot with that rate is named. Under `idle`, each excused slot is ranked once, below the rest,
+  and under `skip` none is.
 - The price is the tariff's, to the cent, and a lower rate never costs more.
-- A month has no price only if `refuse` meets a gap, there's nothing to rank, or an amount needs more
+- A month has no price only if `refuse` meets a gap, no sample is left to bill, or an amount needs more
   than 64 bits, and the bill says which.
 - The credit is the invoice, or else the original price, less the corrected price.
 - Each dispute that touches the month has one finding, whose two prices and verdict are as described
@@ -201,6 +223,8 @@ dispute upheld, and the corrected one, with all of the case's.
   `joint` one could be dropped from them.
 - The order of the links and the disputes changes neither price, and nor does swapping inbound and
   outbound in all of them.
+- Under `idle`, one more excuse never raises the corrected price of a month in which no direction has a
+  gap without it. It can take the price away, but only by leaving no sample to bill.
 
 **Proved of the parts around it:**
 
@@ -231,8 +255,9 @@ and end before the report's text. `stet prove --list-claims` prints them.
 
 **Only tested, against a plain model on generated cases:** the count of overwritten samples, and which
 counter readings give a sample or contradict each other. A model also checks the bills, credits,
-findings and disputes that reach outside, under each term and without one, in case a claim misstates its
-rule. That swapping the directions changes no verdict is only tested too, on the same cases.
+findings and disputes that reach outside, under each `directions` term and without one, and under both
+excuse rules, in case a claim misstates its rule. That swapping the directions changes no verdict is only
+tested too, on the same cases.
 
 **Only tested, by examples:** reading the files (including that each row and recovered sample is put in
 its nearest slot and its own direction, which links are refused, and the defaults), that a shift or a
