@@ -194,62 +194,78 @@ With `directions`, it takes about twice the time, and 260 MB.
 
 ## What's proved, and what's tested
 
-**Proved of what `Case.reopen` returns.** The first eight hold for both bills: the original, with no
-dispute upheld, and the corrected one, with all of the case's.
+**Proved of both bills,** the original with no dispute upheld, and the corrected one with all of them:
 
 - The billed rate is the sum of one actual sample from each link, all in one direction and one slot of
-  that month, and no link is excused in that direction and slot. A sample that was replaced by a
-  recovery, moved away by a shift or overwritten by one isn't an actual sample of its old slot, so it
-  can't set the bill there.
-- Each slot has just the sample that the disputes for its direction give it. An excuse wins over a
-  recovery, that over a shifted sample, and that over a recorded one. The counts of measured, missing
-  and excused slots are exact.
+  that month. No link is excused in that direction and slot. A sample that was replaced, moved away or
+  overwritten can't set the bill in its old slot.
+- Each slot has just the sample that the disputes for its direction give it. An excuse comes first, then
+  a recovery, then a shifted sample, and then the recorded one. The counts of measured, missing and
+  excused slots are exact.
+- Every measured total is ranked, and each gap is treated as the contract's gap rule says. A stand-in
+  is a copy of a measured total, so a gap never becomes a made-up zero.
+- Exactly the contract's share of the ranked slots is discarded, rounded down, and the highest left is
+  billed. The earliest slot with that rate is named. Under `idle`, each excused slot is ranked once,
+  below the rest, and under `skip` none is.
 - Under `directions`, what's ranked and billed is as the term says, and a tie goes to `in`. Under
   `higher_percentile`, each direction's own counts, slot and rate are exact too.
 - A missing direction is never taken to be the lower one. A price under `higher_percentile` needs a rate
   in both, and one under `higher_sample` is set in a slot with no gap in either. Under `refuse`, a gap in
   either leaves no price.
-- Every measured total is ranked, and each gap is treated as the contract's gap rule says. A stand-in
-  is a copy of a measured total, so a gap never becomes a made-up zero.
-- Exactly the contract's share of the ranked slots is discarded, and the highest left is billed. The
-  earliest slot with that rate is named. Under `idle`, each excused slot is ranked once, below the rest,
-  and under `skip` none is.
 - The price is the tariff's, to the cent, and a lower rate never costs more.
 - A month has no price only if `refuse` meets a gap, no sample is left to bill, or an amount needs more
   than 64 bits, and the bill says which.
-- The credit is the invoice, or else the original price, less the corrected price.
-- Each dispute that touches the month has one finding, whose two prices and verdict are as described
-  above. The disputes that mattered in a month give it the same price as all of the case's do, and no
-  `joint` one could be dropped from them.
-- The order of the links and the disputes changes neither price, and nor does swapping inbound and
-  outbound in all of them.
-- Under `idle`, one more excuse never raises the corrected price of a month in which no direction has a
-  gap without it. It can take the price away, but only by leaving no sample to bill.
+- The price doesn't depend on the order of the links or the disputes. Swapping inbound and outbound in
+  all of them doesn't change it either.
 
-**Proved of the parts around it:**
+**Proved of the credits and the disputes:**
 
-- `Case.new` accepts a case unless it has no link, repeats a link or an id, has a link without just
-  the directions that the contract bills, or has a dispute that can't be used or that conflicts with
-  another.
-- A link's samples are refused only if two give one slot different rates. Otherwise all are kept, and
-  their order and any repeats make no difference.
-- `slots.nearest` gives the nearest slot, and `Period.covering` just the slots that a period touches.
-- A dispute that's read from a case covers every sample whose five minutes are wholly inside its
-  times. A shift or a recovery covers none that's wholly outside them, but an excuse can.
+- A month's credit is the invoice, or else the original price, less the corrected price. The total is
+  the sum of every month's, and is unknown if any of those is.
+- Each dispute that touches a month is listed there once, with the right verdict, price alone and price
+  without.
+- A month's `decisive` and `joint` disputes give it the same price as all the disputes do. Dropping any
+  one that's `joint` would lose that price.
+- Every month's `decisive` and `joint` disputes, with those under "Press these too", get all the
+  corrected prices at once. Dropping any one under "Press these too" would lose a price, and that list
+  is empty if it isn't needed.
+- The disputes listed as reaching outside the months are just those that reach both a slot inside them
+  and a slot outside. If there are none, and every dispute touches a listed month, the disputes change
+  no other month's price.
+- Under `idle`, adding an excuse never raises the price of a month that had no gap in any direction. It
+  can take the price away, but only by leaving no sample to bill.
+
+**Proved of the input:**
+
+- Once the files are read, `Case.new` refuses the links and disputes for just these reasons:
+  - There's no link, or a link or an id is repeated.
+  - A link or a dispute has directions that don't fit the contract, or a recovery lacks one that it needs.
+  - A dispute names no link, or one that isn't billed.
+  - Recovered samples are for several links, or are outside their dispute's period.
+  - In one direction of one link, two recoveries overlap, or two shifts move or land on the same slot.
+- Once a link's samples are read, they're refused only if two give one slot different rates. Otherwise
+  all are kept, and their order and any repeats make no difference.
+- `nearest_slot` gives the slot that starts nearest to a time, and `period_between` gives just the slots
+  that a dispute's times touch.
+- A dispute in a case file covers every sample whose five minutes are wholly inside its times. A shift
+  or a recovery covers none that's wholly outside them, but an excuse can.
 - A sample from counters is the mean rate between two readings in neighboring slots, rounded down, and
-  never one across a counter that went down.
+  the second reading is never lower than the first. That doesn't rule out an unseen wrap or reset.
 - Counter readings are accepted only if some slot of their period has one at both ends, and they're
   refused as useless only if none has.
-- The disputes that mattered, with those under "Press these too", get every month's corrected price.
-  `Case.also_to_press` returns none that could be left out, and none at all if those given are enough.
-- The total credit is the sum of every month's, and is unknown if any of those is.
-- `Case.reaching_outside` returns just the disputes that reach both a slot in the periods and a slot
-  in none of them, in the case's order.
-- If no dispute is listed as reaching outside the months or as touching none, then any period outside
-  them has the same price with all the disputes as with none.
 
-The proofs are about calls that return, and rely on std's claims. They begin at the library's values
-and end before the report's text. `stet prove --list-claims` prints them.
+**In these rules:**
+
+- An excuse covers slots, at their true time. So a sample can still set the bill if it's shifted out of
+  the excuse, or is stamped so near the end that it belongs to the next slot.
+- A slot in which any link is excused is excused for the whole pool. It isn't a gap, even if that link
+  or another has no sample there. So `refuse` lets it pass, and `idle` ranks it below every sample.
+- Under `higher_percentile`, "no sample to bill" may be true of just one direction. The month then has
+  no price, whatever the other direction carried.
+- The disputes that you're told to press are enough, but aren't always the fewest that would do.
+
+The proofs cover the work between reading the files and writing the report. They're about calls that
+return, and rely on the claims of Stet's standard library. `stet prove --list-claims` prints them.
 
 **Checked on every call:** the indexes and arithmetic that aren't proved safe.
 
