@@ -49,3 +49,65 @@ the gap rule `skip` and 1.00 per Mbps. That costs 70.00.
    five good samples and earns 10.00.
 9. **Under `idle`, an excuse can still raise the price of a month with gaps.** Under `previous`, with
    1 in place of the last sample, excusing that sample takes the price from 1.00 to 40.00.
+
+## 2027-01-08, again, at a6182a9
+
+**One small bug, in the advice on what to press.** I found no wrong price or credit.
+
+### Bug: "Press these too" can name a dispute that only takes a price away
+
+**Input.** Link `a` in UTC, at percentile 95, the gap rule `refuse` and 1.00 per Mbps. The months are
+2026-03, invoiced at 90, and 2026-04, invoiced at 15. Every slot of both has 10 Mbps, except that March 30
+and 31 have 90, and 2026-04-01T00:00Z has no row. The disputes are all on `a`:
+
+| Id | From | To | Remedy |
+|-|-|-|-|
+| `tests` | 2026-03-30T00:00:00Z | 2026-04-01T01:00:00Z | `"excuse"` |
+| `reset-1` | 2026-04-10T00:00:00Z | 2026-04-10T00:05:00Z | `{"recover_samples": []}` |
+| `reset-2` | 2026-04-20T00:00:00Z | 2026-04-20T00:05:00Z | `{"recover_samples": []}` |
+
+**The right answer** has nothing under "Press these too". README.md says, as proved, that dropping any
+dispute from that list "would lose a price, and that list is empty if it isn't needed". The only corrected
+price is March's 10.00, and `tests` gets that alone.
+
+**What it did.** It rightly gives March a credit of 80.00, with `tests` as `decisive`, and April no price,
+with all three `unknown`. But then it prints:
+
+    Press these too, as a dispute that mattered in one month affects another:
+    reset-1
+
+Dropping `reset-1` loses no price, and gains one. A case with just `tests` has a total credit of 85.00.
+With `tests` and `reset-1`, as advised, the total is unknown. If the owner does want a month with no price
+kept that way, then it's README.md's sentence that is wrong.
+
+### What I tried
+
+- Where each month starts and ends, from 2005 to 2030 and in 2040, in 598 time zones. All agree with
+  Python's `zoneinfo`. The 13 for which its data differs agree once it's given the program's, which is newer.
+- 6,000 generated cases of three months in any order, with disputes across their ends. Of those, 4,451
+  had no conflict, and gave the same prices when run again with just the disputes to press. Only 13 had
+  any under "Press these too", and each of those was needed. The bug above was built by hand.
+- About 100 ways to write a time, a rate, an amount, a remedy, a zone or a line ending, and disputes with
+  no real start or end. Each was read rightly or refused.
+- Pipes for both files, one that stalls for 70 s, and a 4.5 GB file of other contracts' rows (21 s, 6 GB).
+- Up to 36 months at once. A year with 8,795 excuses took 14 to 31 s for one link, and 84 s for 20.
+- The library on one period of a year, with known answers: rising, falling, shuffled and tied rates.
+
+### For the owner to decide
+
+These follow from README.md or NOTES.md too. The input is that of the first review, unless it says otherwise.
+
+10. **A fast clock that's set back can't be repaired.** It stamps some slots twice. Add rows of 11 and 12
+    Mbps at 00:10 and 00:15, and the samples are refused, even if a shift, a recovery or an excuse covers
+    those slots. One such pair in 2025-10, which isn't listed, stops March too. A negative rate from a
+    counter reset is also refused though it's excused. So the user has to edit the record first.
+11. **Samples that are a second apart can be pooled as five minutes apart.** At percentile 100, `a` and `b`
+    each have 10, 100, 10 and 10, five minutes apart. If both start at 00:02:29, the price is 200.00. If `b`
+    starts at 00:02:30, it's 110.00, and only one more `Missing` hints at it.
+12. **A shift can carry a bad sample out of its recovery.** At percentile 100, shift 00:00 to 00:40 by an
+    hour, and recover 00:10 as 5 Mbps. The 90 stamped 00:10 still sets the bill, at 01:10, and the 5 is
+    ranked as a ninth sample. Nothing points out that the recovery replaced no sample.
+13. **A month with almost no samples still earns a credit.** Under `previous`, also list 2026-04, invoiced
+    at 70, and add one row of 1 Mbps at 2026-03-31T23:58:00Z. That belongs to April's first slot, and
+    stands in for the other 8639. So a file that ends in March gives April a credit of 69.00. The report
+    says that the samples don't reproduce the invoice, and the exit code is 0.
