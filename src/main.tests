@@ -813,3 +813,20 @@ test "a month with only idle time left has no price, and the report says why" wi
     expect result.stdout.ends_with("Total credit: unknown\n")
   })
 }
+
+const cut_short = "in the samples: the last line has no line ending, so the file may be cut short."
+  + " If it's whole, add the line ending"
+
+test "a samples file that was cut short isn't billed" with scenarios {
+  whole = eight_csv()
+  with_tool(() => {
+    for samples in [whole, whole.replace("\n", "\r\n")] {
+      expect rows_of(run_march(none, [], samples, "previous"), "corrected")
+        == ["8920 0 8928 2232 00:35 60.000000 60.00"]
+    }
+
+    for lost in [4, 1] {
+      expect run_march(none, [], whole[..whole.size - lost], "previous") == refused(cut_short)
+    }
+  })
+}
