@@ -830,3 +830,30 @@ test "a samples file that was cut short isn't billed" with scenarios {
     }
   })
 }
+
+test "a file that's cut at any byte is refused, unless that's between lines" with scenarios {
+  // The first link's name has a character of two bytes.
+  (term, lines) = each<(Str?, [Str])>(
+    (none, ["link,time,bps", "é,2026-03-01T00:00:00Z,1", "a,2026-03-01T00:00:00Z,25"]),
+    (by_sample, ["link,in_bps,out_bps,time", "a,1,25,2026-03-01T00:00:00Z"]),
+    (by_percentile, ["time,link,in_bps,out_bps", `2026-03-01T00:00:00Z,a,"1",25`]),
+  )
+  ending = each("\n", "\r\n")
+  whole = lines.map(line => "{line}{ending}").join("")
+  with_tool(() => {
+    expect run_march(term, [], whole).exit_code == 0
+    for size in 1..whole.size {
+      write_file("samples", whole.bytes[..size])
+      is_between_lines = whole[size - 1] == '\n'
+      expect (run_command("case samples") == refused(cut_short)) == not is_between_lines
+    }
+  })
+}
+
+test "a samples file in another encoding isn't taken to be cut short" with scenarios {
+  utf16: List<u8> = [0xff, 0xfe, 'a', 0, '\n', 0]
+  with_tool(() => {
+    write_file("samples", utf16)
+    expect run_command("case samples") == refused(`"samples": it isn't UTF-8 text`)
+  })
+}
