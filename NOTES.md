@@ -31,6 +31,7 @@
 12. Swapping inbound and outbound in all my samples and disputes changes no price or verdict.
 13. Under `idle`, in a month that has no gaps without it, an excuse never raises my price.
 14. A contract without `excuse_rule` gets the same answers and report as one with `skip`.
+15. A recorded rate never sets my bill if its line was cut short.
 
 ## Other rules that a user would notice
 

@@ -29,6 +29,9 @@ minutes, in RFC 3339. The rate is whole bits per second. An absent row or an emp
 A contract with `directions` needs the columns `in_bps` and `out_bps` in place of `bps`.
 A row whose link is empty, or begins or ends with white space, is refused, whichever contract it's for.
 
+A file whose last line has no line ending is refused, as it may be cut short. If it's whole, add one.
+**A cut between lines can't be seen,** and the rows that were lost are then gaps.
+
 **The case** is JSON for one contract, as in [example/case.json](example/case.json).
 
 | Field | Meaning |
@@ -276,7 +279,8 @@ excuse rules, in case a claim misstates its rule. That swapping the directions c
 tested too, on the same cases.
 
 **Only tested, by examples:** reading the files (including that each row and recovered sample is put in
-its nearest slot and its own direction, which links are refused, and the defaults), that a shift or a
+its nearest slot and its own direction, which links are refused, that a file cut inside a line is
+refused, and the defaults), that a shift or a
 recovery with usable times is accepted, where a month starts and ends, which of several equivalent
 disputes is kept, that the command gives each month its own period and invoice, the report's text, and
 the exit codes.

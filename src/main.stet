@@ -23,7 +23,7 @@ fn reopen_months(options: Options) -> Report {
   case_text = read_file(options.case)
   file = case_file.parse(case_text) catch e { fail BadInput { message: "in the case: {e}" } }
 
-  sample_text = read_file(options.samples)
+  sample_text = read_samples(options.samples)
   links = links_for(file, sample_text) catch e { fail BadInput { message: "in the samples: {e}" } }
 
   case = Case(file.contract, links, file.disputes) catch e {
@@ -81,6 +81,13 @@ fn report_on(case: Case, months: [case_file.Month]) -> Report {
 
 fn read_file(file: cli.File) -> Text {
   io.read_text(file.path()) catch e { fail BadInput { message: "{e}" } }
+}
+
+// This looks at the bytes, since a cut can fall inside a character.
+fn read_samples(file: cli.File) -> Text {
+  bytes = io.read(file.path()) catch e { fail BadInput { message: "{e}" } }
+  sample_file.check_ending(bytes) catch e { fail BadInput { message: "in the samples: {e}" } }
+  bytes.into_text() else fail BadInput { message: "{io.error(file.path(), :not_utf8)}" }
 }
 
 fn main() -> u8 {

@@ -19,6 +19,7 @@ const samples_csv = """
   a,2026-02-01T00:05:00Z,20000000
   a,2026-02-01T00:10:00Z,30000000
   a,2026-02-01T00:15:00Z,40000000
+
   """
 
 fn with_tool(scene: fn()) {
@@ -103,7 +104,7 @@ test "a month in which more is owed lowers the total" with scenarios {
   with_tool(() => {
     months = `"2026-02"}, {"month": "2026-03", "invoiced": 70}`
     write_file("case", case_json.replace(`"2026-02"}`, months))
-    write_file("samples", "{samples_csv}\na,2026-03-01T00:00:00Z,50000000")
+    write_file("samples", "{samples_csv}a,2026-03-01T00:00:00Z,50000000\n")
     result = run_command("case samples")
     expect result.exit_code == 0
     expect result.stdout.starts_with("2026-02: credit 20.00\n")
@@ -118,7 +119,7 @@ test "a total is only too large if the whole sum is" with scenarios {
     // is -100.00.
     months = `"2026-02", "invoiced": 92233720368547758.07}, {"month": "2026-03", "invoiced": 100}`
     rows = "a,2026-03-01T00:00:00Z,0\na,2026-04-01T00:00:00Z,50000000"
-    write_file("samples", "{samples_csv}\n{rows}")
+    write_file("samples", "{samples_csv}{rows}\n")
     write_file("case", case_json.replace(`"2026-02"}`, months))
     expect run_command("case samples").stdout.ends_with("Total credit: too large to add up\n")
 
@@ -172,7 +173,7 @@ test "a dispute that raises another month's price is offset" with scenarios {
     """)
   (terms, _) =
     case_json.replace(`"2026-02"}`, `"2026-02"}, {"month": "2026-03"}`).cut_text(`"disputes"`)
-  march = samples_csv.replace("2026-02", "2026-03").trim_prefix("link,time,bps")
+  march = samples_csv.replace("2026-02", "2026-03").trim_prefix("link,time,bps\n")
   with_tool(() => {
     write_file("case", "{terms}\"disputes\": [{disputes.join(", ")}]}")
     write_file("samples", samples_csv + march)
@@ -213,6 +214,7 @@ const month_end_csv = """
   a,2026-03-31T23:50:00Z,40000000
   a,2026-03-31T23:55:00Z,90000000
   a,2026-04-01T00:05:00Z,20000000
+
   """
 
 // A dispute over link a, whose times are in 2026.
@@ -273,7 +275,7 @@ test "an excuse that runs past the months is listed after one that touches none"
 }
 
 test "an excuse reaches the month between its ends, but a shift skips it" with scenarios {
-  samples = "{month_end_csv}\na,2026-05-01T00:00:00Z,30000000\na,2026-05-01T00:05:00Z,5000000"
+  samples = "{month_end_csv}a,2026-05-01T00:00:00Z,30000000\na,2026-05-01T00:05:00Z,5000000\n"
   excuse = dispute_json("tests", "03-31T23:55", "05-01T00:05", `"excuse"`)
   shift = dispute_json("clock", "03-31T23:55", "04-01T00:00", `{"shift_minutes": 43215}`)
   with_tool(() => {
@@ -352,7 +354,7 @@ test "a row for another link is ignored" with scenarios {
 }
 
 test "an excuse goes by slots, and by the true time after shifts" with scenarios {
-  samples = "{month_end_csv}\na,2026-03-01T00:13:00Z,100000000"
+  samples = "{month_end_csv}a,2026-03-01T00:13:00Z,100000000\n"
   before = dispute_json("tests", "03-01T00:10", "03-01T00:15", `"excuse"`)
   after = dispute_json("tests", "03-01T00:15", "03-01T00:20", `"excuse"`)
   clock = dispute_json("clock", "03-01T00:15", "03-01T00:20", `{"shift_minutes": -5}`)
@@ -372,6 +374,7 @@ const two_way_csv = """
   a,2026-03-01T00:15:00Z,20000000,60000000
   a,2026-03-01T00:20:00Z,10000000,50000000
   a,2026-03-01T00:25:00Z,40000000,15000000
+
   """
 
 // Each row of those samples, made again from its link and time, and its two rates.
@@ -379,9 +382,9 @@ fn rewritten_rows(rewrite: fn(Str, Str, Str) -> Text) -> Text {
   two_way_csv.lines()[1..]
     .map(line => {
       cells = line.split(',').list()
-      rewrite("{cells[0]},{cells[1]}", cells[2], cells[3])
+      rewrite("{cells[0]},{cells[1]}", cells[2], cells[3]) + "\n"
     })
-    .join("\n")
+    .join("")
 }
 
 const two_way_header = "link,time,in_bps,out_bps\n"
@@ -527,7 +530,7 @@ test "a dispute over the quieter direction only matters beside one over the othe
 
 test "links are pooled in each direction before the higher is chosen" with scenarios {
   other = rewritten_rows((start, _, _) => "{start.replace("a,", "b,")},0,30000000")
-  samples = "{two_way_csv}\n{other}"
+  samples = two_way_csv + other
   pool = `["a", "b"]`
   with_tool(() => {
     expect rows_of(run_march(by_percentile, [], samples, links: pool), "corrected")
@@ -627,7 +630,7 @@ test "samples that contradict or lack a direction are refused, as is an unknown 
     with scenarios {
   term = each(by_percentile, by_sample)
   with_tool(() => {
-    expect run_march(term, [], "{two_way_csv}\na,2026-03-01T00:00:00Z,90000000,11000000")
+    expect run_march(term, [], "{two_way_csv}a,2026-03-01T00:00:00Z,90000000,11000000\n")
       == refused(`in the samples: link "a" has two outbound rates for 2026-03-01T00:00:00Z`)
     expect run_march(term, [], inbound_csv()) == refused(
       `in the samples: in_bps: there's no column with this name (no field matches 'bps'), on line 2`

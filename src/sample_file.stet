@@ -22,12 +22,15 @@ TwoWayRow is csv.Csv
 data TwoWaySamples { inbound: List<Sample> = [], outbound: List<Sample> = [] }
 
 pub type InvalidSamples =
+  | cut_short
   | absent_link(name: Text)
   | contradiction(name: Text, slot: Slot, direction: Direction?)
 
 InvalidSamples is Shown {
   fn text(self) -> Text {
     match self {
+      :cut_short => "the last line has no line ending, so the file may be cut short. "
+        + "If it's whole, add the line ending"
       :absent_link(name) => "link \"{name}\" has no rows"
       :contradiction(name, slot, direction) => {
         rates = if direction is some(known) { "{known.name} rates" } else { "rates" }
@@ -35,6 +38,13 @@ InvalidSamples is Shown {
       }
     }
   }
+}
+
+// What's left of a rate that was cut is still a number, so only the line ending shows that a row is
+// whole. A file in another encoding is left to be refused for that.
+pub fn check_ending(file: [u8]) {
+  if file.is_empty() or file.ends_with("\n") { return }
+  if file.trim_partial_char().utf8() is not none { fail InvalidSamples.cut_short }
 }
 
 // Returns the named links, in that order. The file may hold other contracts' links too.
