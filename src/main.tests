@@ -860,3 +860,48 @@ test "a samples file in another encoding isn't taken to be cut short" with scena
     expect run_command("case samples") == refused(`"samples": it isn't UTF-8 text`)
   })
 }
+
+// Rows of 10, 100, 10 and 10 Mbps, five minutes apart from this many seconds into March.
+fn peak_rows(link: Str, start: Int) -> Text {
+  rates = [10, 100, 10, 10]
+  List
+    .filled_by(4, at => "{link},{march_moment(start + at * 300)},{rates[at] * 1_000_000}\n")
+    .join("")
+}
+
+fn march_moment(seconds: Int) -> Moment { Moment.from_seconds(1_772_323_200 + seconds) }
+
+fn run_peaks(a_start: Int, b_start: Int, links: Str = `["a", "b"]`) -> CommandResult {
+  samples = "link,time,bps\n" + peak_rows("a", a_start) + peak_rows("b", b_start)
+  run_march(none, [], samples, links: links, percentile: 100)
+}
+
+fn clock_note(slots: Str) -> Text {
+  "Pooled samples are stamped over 150 seconds apart in {slots}. Check the links' clocks.\n"
+}
+
+test "samples that are pooled from different times are pointed out" with scenarios {
+  expected = """
+    2026-03: credit 0.00
+
+    Bill       Missing  Excused  Ranked  Discarded  Set at                      Mbps   Price
+    original      8925        0       3          0  2026-03-01T00:05:00Z  110.000000  110.00
+    corrected     8925        0       3          0  2026-03-01T00:05:00Z  110.000000  110.00
+    Pooled samples are stamped over 150 seconds apart in 3 slots. Check the links' clocks.
+
+    Total credit: 0.00
+
+    """
+  with_tool(() => {
+    expect run_peaks(149, 150) == CommandResult { stdout: expected }
+  })
+}
+
+test "the clocks are only in doubt if pooled links are over 150 seconds apart" with scenarios {
+  with_tool(() => {
+    expect run_peaks(-1, 149).stdout.ends_with("  200.00\n\nTotal credit: 0.00\n")
+    expect run_peaks(-2, 149).stdout
+      .ends_with("  200.00\n{clock_note("4 slots")}\nTotal credit: 0.00\n")
+    expect run_peaks(-2, 149, `["a"]`).stdout.ends_with("  100.00\n\nTotal credit: 0.00\n")
+  })
+}
