@@ -1,4 +1,6 @@
 // These tests run the real main on a simulated machine.
+import random
+import time
 import server/scenarios { CommandResult, run_command, write_file }
 
 const case_json = """
@@ -398,7 +400,7 @@ fn directed_json(id: Str, direction: Str?, from: Str, to: Str, remedy: Str = `"e
 
 fn tests_json(direction: Str?) -> Text { directed_json("tests", direction, "00:00", "00:10") }
 
-// Reopens March 2026, at 1.00 for each Mbps.
+// Reopens March 2026 unless other months are given, at 1.00 for each Mbps.
 fn run_march(
   term: Str?,
   disputes: [Text],
@@ -407,6 +409,7 @@ fn run_march(
   links: Str = `["a"]`,
   excuse_rule: Str? = none,
   percentile: Int = 75,
+  months: Str = `[{"month": "2026-03"}]`,
 ) -> CommandResult {
   directions = if term is some(name) { ", \"directions\": \"{name}\"" } else { "" }
   excuses = if excuse_rule is some(name) { ", \"excuse_rule\": \"{name}\"" } else { "" }
@@ -419,7 +422,7 @@ fn run_march(
           "percentile": {percentile}, "gap_rule": "{gap_rule}",
           "tariff": \{"price_per_mbps": 1}{directions}{excuses}
         },
-        "links": {links}, "months": [\{"month": "2026-03"}], "disputes": [{disputes.join(", ")}]
+        "links": {links}, "months": {months}, "disputes": [{disputes.join(", ")}]
       }
       """,
   )
@@ -903,5 +906,68 @@ test "the clocks are only in doubt if pooled links are over 150 seconds apart" w
     expect run_peaks(-2, 149).stdout
       .ends_with("  200.00\n{clock_note("4 slots")}\nTotal credit: 0.00\n")
     expect run_peaks(-2, 149, `["a"]`).stdout.ends_with("  100.00\n\nTotal credit: 0.00\n")
+  })
+}
+
+// A row's link, its slot from the start of March, and how late it is in that slot.
+data DrawnStamp { link: Text, slot: Int, late_nanos: Int }
+
+const one_second = 1_000_000_000
+
+// These reach both ends of a slot, and 150 seconds apart to the nanosecond.
+const late_nanos = [
+  -150 * one_second,
+  -75 * one_second,
+  0,
+  1,
+  75 * one_second,
+  75 * one_second + 1,
+  150 * one_second - 1,
+]
+
+fn DrawnStamp.time(self) -> time.Timestamp {
+  time.Timestamp.from_nanos(march_moment(@slot * 300).micros() * 1000 + @late_nanos)
+}
+
+test "each month's last note counts the slots whose rows are stamped apart" (seed: u32)
+    with scenarios {
+  var rng = random.new(seed), stamps = List<DrawnStamp>()
+  names = ["a", "b", "c", "z"]
+  for at in 0..4 + rng.below(16) {
+    link = names[if at < 4 { at } else { rng.below(4) }]
+    late = late_nanos[rng.below(late_nanos.size)]
+    stamps.push(DrawnStamp { link, slot: rng.below(5) - 2, late_nanos: late })
+  }
+
+  rng.shuffle(edit stamps)
+  var samples = "link,time,bps,in_bps,out_bps\n"
+  for stamp in stamps {
+    rates = ["5,5,5", ",,", "5,5,", ",,5"][rng.below(4)]
+    samples.add("{stamp.link},{stamp.time()},{rates}\n")
+  }
+
+  billed = names[..1 + rng.below(3)]
+  links = "[{billed.map(name => "\"{name}\"").join(", ")}]"
+  terms: List<Str?> = [none, by_percentile, by_sample]
+  remedy = [`"excuse"`, `{"shift_minutes": 5}`][rng.below(2)]
+  dispute = dispute_json("d", "02-28T23:55", "03-01T00:05", remedy)
+  months = `[{"month": "2026-03", "invoiced": 9}, {"month": "2026-02"}]`
+  with_tool(() => {
+    result = run_march(terms[rng.below(3)], [dispute], samples, links: links, months: months)
+    tables = result.stdout.split_text("\n\n").filter(block => block.starts_with("Bill "))
+    for at, slots in [[0, 1, 2][..], [-2, -1][..]] {
+      apart = slots.count(slot => {
+        pooled = stamps.filter(stamp => stamp.slot == slot and billed.has(stamp.link))
+        pooled.any(one => pooled.any(other => one.late_nanos - other.late_nanos > 150 * one_second))
+      })
+
+      if billed.size == 1 or apart == 0 {
+        expect not tables[at].contains("clocks")
+      } else {
+        expect "{tables[at]}\n".ends_with(
+          clock_note(if apart == 1 { "1 slot" } else { "{apart} slots" })
+        )
+      }
+    }
   })
 }
