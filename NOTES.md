@@ -8,6 +8,9 @@
   quietest sample would break rules 2 and 13.
 - **If that happens to just one direction under `higher_percentile`, should the other be billed?** For
   now it isn't. That direction has no rate, and a price needs a rate in both.
+- **Do one link's own rows count as stamped apart?** For now they do, if several links are billed. A
+  slot counts when the earliest and the latest of all their rows in it are over 150 seconds apart, even
+  if both are one link's.
 
 ## Rules that must always hold
 

@@ -32,6 +32,11 @@ A row whose link is empty, or begins or ends with white space, is refused, which
 A file whose last line has no line ending is refused, as it may be cut short. If it's whole, add one.
 **A cut between lines can't be seen,** and the rows that were lost are then gaps.
 
+Each row goes to the slot that starts nearest to its time, so **pooled samples can be nearly five
+minutes apart,** and two that are a second apart can land in different slots. If several links are
+billed, a month's last note counts the slots in which their rows are stamped more than 150 seconds
+apart. That goes by the file alone, whatever the rates, directions or disputes, and changes no price.
+
 **The case** is JSON for one contract, as in [example/case.json](example/case.json).
 
 | Field | Meaning |
@@ -272,8 +277,8 @@ return, and rely on the claims of Stet's standard library. `stet prove --list-cl
 
 **Checked on every call:** the indexes and arithmetic that aren't proved safe.
 
-**Only tested, against a plain model on generated cases:** the count of overwritten samples, and which
-counter readings give a sample or contradict each other. A model also checks the bills, credits,
+**Only tested, against a plain model on generated cases:** the count of overwritten samples, the
+count of slots whose rows are stamped apart, and which counter readings give a sample or contradict each other. A model also checks the bills, credits,
 findings and disputes that reach outside, under each `directions` term and without one, and under both
 excuse rules, in case a claim misstates its rule. That swapping the directions changes no verdict is only
 tested too, on the same cases.

@@ -3,9 +3,9 @@ import cli
 import io
 import system
 import ./case_file
-import /rebill { Case, Link }
+import /rebill { Case, Slot }
 import ./report { MonthResult, Report }
-import ./sample_file
+import ./sample_file { SampleFile }
 
 // Reopens the percentile bandwidth bills in CASE (JSON), from the traffic in SAMPLES (CSV). Prints
 // each month's credit, and which disputes mattered.
@@ -24,21 +24,23 @@ fn reopen_months(options: Options) -> Report {
   file = case_file.parse(case_text) catch e { fail BadInput { message: "in the case: {e}" } }
 
   sample_text = read_samples(options.samples)
-  links = links_for(file, sample_text) catch e { fail BadInput { message: "in the samples: {e}" } }
+  samples = samples_for(file, sample_text) catch e {
+    fail BadInput { message: "in the samples: {e}" }
+  }
 
-  case = Case(file.contract, links, file.disputes) catch e {
+  case = Case(file.contract, samples.links, file.disputes) catch e {
     fail BadInput { message: "in the case: {e}" }
   }
 
-  report_on(case, file.months)
+  report_on(case, file.months, samples.slots_apart)
 }
 
-fn links_for(file: case_file.CaseFile, sample_text: Str) -> List<Link> {
+fn samples_for(file: case_file.CaseFile, sample_text: Str) -> SampleFile {
   if file.contract.directions is none { return sample_file.parse(sample_text, file.link_names) }
   sample_file.parse_two_way(sample_text, file.link_names)
 }
 
-fn report_on(case: Case, months: [case_file.Month]) -> Report {
+fn report_on(case: Case, months: [case_file.Month], slots_apart: [Slot]) -> Report {
   // Pressing the disputes that mattered in any month, and those listed beside them, gets every
   // month's corrected price.
   claim every month in months {
@@ -53,6 +55,7 @@ fn report_on(case: Case, months: [case_file.Month]) -> Report {
   results = months.map(month => MonthResult {
     month: month.name,
     rebill: case.reopen(month.period, month.invoiced),
+    slots_apart: slots_apart.count(slot => month.period.has(slot)),
   })
 
   periods = months.map(month => month.period)

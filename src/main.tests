@@ -551,7 +551,7 @@ fn link_rates_of_last_run() -> List<rebill.Rate> {
   file = case_file.parse(scenarios.read_file("case") else panic("not written"))
   case = Case(
     file.contract,
-    links_for(file, scenarios.read_file("samples") else panic("not written")),
+    samples_for(file, scenarios.read_file("samples") else panic("not written")).links,
     file.disputes,
   )
   :priced(charge) = case.reopen(file.months[0].period).corrected.outcome else return []

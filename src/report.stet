@@ -4,8 +4,13 @@ import unicode
 import /rebill {
   Bill, Coverage, Direction, Finding, Mbps, Money, Peak, Ranking, Rebill, mattered_in, timestamp_of,
 }
+import ./stamps { max_seconds_apart }
 
-pub data MonthResult { month: YearMonth, rebill: Rebill }
+pub data MonthResult {
+  month: YearMonth,
+  rebill: Rebill,
+  slots_apart: Size,  // In how many slots the pooled links' rows are stamped far apart.
+}
 
 pub data Report {
   has_directions: Bool,
@@ -64,7 +69,7 @@ fn month_section(result: MonthResult, has_directions: Bool) -> Text {
   reopened = result.rebill
   var blocks: List<Text> = [
     "{result.month}: credit {amount(reopened.credit)}\n",
-    bill_table(reopened, has_directions) + notes(reopened),
+    bill_table(reopened, has_directions) + notes(result),
   ]
   if not reopened.findings.is_empty() {
     blocks.push(finding_table(reopened.findings, has_directions))
@@ -131,7 +136,8 @@ fn peak_cells(peak: Peak) -> List<Text> {
   ["{peak.ranked}", "{peak.discarded}", "{timestamp_of(peak.slot)}", "{Mbps.units(peak.rate)}"]
 }
 
-fn notes(reopened: Rebill) -> Text {
+fn notes(result: MonthResult) -> Text {
+  reopened = result.rebill
   var lines = ""
   if why_unpriced(reopened.original) is some(why) { lines.add("No original price: {why}.\n") }
   if why_unpriced(reopened.corrected) is some(why) { lines.add("No corrected price: {why}.\n") }
@@ -145,6 +151,12 @@ fn notes(reopened: Rebill) -> Text {
   if reopened.overwritten > 0 {
     lost = reopened.overwritten.with_noun("recorded sample", "recorded samples")
     lines.add("Shifts overwrote {lost}. Check their periods and offsets.\n")
+  }
+
+  if result.slots_apart > 0 {
+    slots = result.slots_apart.with_noun("slot", "slots")
+    lines.add("Pooled samples are stamped over {max_seconds_apart} seconds apart in {slots}. ")
+    lines.add("Check the links' clocks.\n")
   }
 
   lines

@@ -4,6 +4,7 @@ import csv
 import time
 import unicode
 import /rebill { Direction, Link, Rate, Sample, Series, Slot }
+import ./stamps { Stamps }
 
 // A row with a stray space or no name would be ignored as another link's, and its sample lost.
 type LinkName = Text
@@ -20,6 +21,11 @@ data TwoWayRow { link: LinkName, time: time.Timestamp, in_bps: Rate?, out_bps: R
 TwoWayRow is csv.Csv
 
 data TwoWaySamples { inbound: List<Sample> = [], outbound: List<Sample> = [] }
+
+pub data SampleFile {
+  links: List<Link>,
+  slots_apart: List<Slot>,  // Where those links' rows are stamped too far apart to be simultaneous.
+}
 
 pub type InvalidSamples =
   | cut_short
@@ -48,28 +54,34 @@ pub fn check_ending(file: [u8]) {
 }
 
 // Returns the named links, in that order. The file may hold other contracts' links too.
-pub fn parse(text: Str, names: [Text]) -> List<Link> {
-  var by_link = Map<Text, List<Sample>>(), reader = csv.named_reader(text, ',')
+pub fn parse(text: Str, names: [Text]) -> SampleFile {
+  var by_link = Map<Text, List<Sample>>(), stamped = Stamps(names)
+  var reader = csv.named_reader(text, ',')
   while reader.next() {
     row = reader.decode<Row>()
+    stamped.add(row.link, row.time)
     edit recorded = by_link.get_or_insert(row.link, [])
     if row.bps is some(rate) {
       recorded.push(Sample { slot: rebill.nearest_slot(row.time.moment()), rate })
     }
   }
 
-  names.map(name => {
+  links = names.map(name => {
     // This is most likely a misspelled name, which would otherwise make every slot a gap.
     found = by_link.get(name) else fail InvalidSamples.absent_link(name)
     link_from(name, none, found)
   })
+
+  SampleFile { links, slots_apart: stamped.slots_apart() }
 }
 
 // The same for a contract with `directions`, so each link comes twice: inbound and then outbound.
-pub fn parse_two_way(text: Str, names: [Text]) -> List<Link> {
-  var by_link = Map<Text, TwoWaySamples>(), reader = csv.named_reader(text, ',')
+pub fn parse_two_way(text: Str, names: [Text]) -> SampleFile {
+  var by_link = Map<Text, TwoWaySamples>(), stamped = Stamps(names)
+  var reader = csv.named_reader(text, ',')
   while reader.next() {
     row = reader.decode<TwoWayRow>()
+    stamped.add(row.link, row.time)
     edit recorded = by_link.get_or_insert(row.link, TwoWaySamples {})
     slot = rebill.nearest_slot(row.time.moment())
     if row.in_bps is some(rate) { recorded.inbound.push(Sample { slot, rate }) }
@@ -83,7 +95,7 @@ pub fn parse_two_way(text: Str, names: [Text]) -> List<Link> {
     links.push(link_from(name, :outbound, found.outbound))
   }
 
-  links
+  SampleFile { links, slots_apart: stamped.slots_apart() }
 }
 
 fn link_from(name: Str, direction: Direction?, samples: [Sample]) -> Link {

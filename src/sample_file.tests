@@ -1,6 +1,8 @@
 import ./rebill/fixtures { two_way }
 
-fn link_a(rows: Str) -> List<Sample> { parse("link,time,bps\n{rows}", ["a"])[0].recorded.samples }
+fn link_a(rows: Str) -> List<Sample> {
+  parse("link,time,bps\n{rows}", ["a"]).links[0].recorded.samples
+}
 
 test "an empty cell is a gap, and a zero is a sample" {
   rows = """
@@ -51,7 +53,7 @@ test "links come back in the order asked for, each with only its own rows" {
     A,1970-01-01T00:00:00Z,2
     b,1970-01-01T00:00:00Z,3
     """
-  links = parse(text, ["b", "A", "a"])
+  links = parse(text, ["b", "A", "a"]).links
   expect links.map(link => link.name) == ["b", "A", "a"]
   expect links.map(link => link.recorded.samples.map(sample => sample.rate)) == [[3], [2], [1]]
 }
@@ -98,7 +100,9 @@ test "a bad link is refused with its line in the file, even if its rate is empty
   expect link_a(rows) fails csv.RecordError { column: "link", line: 6, .. }
 }
 
-fn two_way_a(rows: Str) -> List<Link> { parse_two_way("link,time,in_bps,out_bps\n{rows}", ["a"]) }
+fn two_way_a(rows: Str) -> List<Link> {
+  parse_two_way("link,time,in_bps,out_bps\n{rows}", ["a"]).links
+}
 
 test "an empty cell is a gap in its own direction, which another row may fill" {
   rows = """
@@ -118,7 +122,7 @@ test "both directions of each link come back in the order asked for, and bps is 
     2,junk,1,a,1970-01-01T00:00:00Z
     4,junk,3,b,1970-01-01T00:00:00Z
     """
-  expect parse_two_way(text, ["b", "a"]) == two_way("b", [3], [4]) + two_way("a", [1], [2])
+  expect parse_two_way(text, ["b", "a"]).links == two_way("b", [3], [4]) + two_way("a", [1], [2])
   expect parse_two_way(text, ["a", "c"]) fails InvalidSamples.absent_link("c")
 }
 
