@@ -2,12 +2,6 @@
 
 ## Open questions about the spec
 
-- **Under `idle`, what's owed if every sample is discarded, so that the highest slot left is idle?** At
-  percentile 95, that takes 95% of the ranked slots to be excused. For now the month has no price, as
-  when all of it is excused. Billing the idle slot as zero would break rules 1 and 4, and billing the
-  quietest sample would break rules 2 and 13.
-- **If that happens to just one direction under `higher_percentile`, should the other be billed?** For
-  now it isn't. That direction has no rate, and a price needs a rate in both.
 - **Do one link's own rows count as stamped apart?** For now they do, if several links are billed. A
   slot counts when the earliest and the latest of all their rows in it are over 150 seconds apart, even
   if both are one link's.
