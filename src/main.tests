@@ -971,3 +971,72 @@ test "each month's last note counts the slots whose rows are stamped apart" (see
     }
   })
 }
+
+// `rates` is "two rates" or "a negative rate", with any direction, and `time` is in 2026.
+fn unusable(rates: Str, time: Str) -> CommandResult {
+  refused(
+    "in the samples: link \"a\" has {rates} for 2026-{time}:00Z. "
+      + "An excuse or a recovery for that slot would let it pass"
+  )
+}
+
+test "slots that a clock stamped twice can be recovered" with scenarios {
+  samples = eight_csv() + "a,2026-03-01T00:10:00Z,11000000\na,2026-03-01T00:15:00Z,12000000\n"
+  first = `{"time": "2026-03-01T00:10:00Z", "bps": 11000000}`
+  second = `{"time": "2026-03-01T00:15:00Z", "bps": 12000000}`
+  both =
+    directed_json("clock", none, "00:10", "00:20", "\{\"recover_samples\": [{first}, {second}]}")
+  one = directed_json("clock", none, "00:10", "00:15", "\{\"recover_samples\": [{first}]}")
+  shift = directed_json("clock", none, "00:10", "00:20", `{"shift_minutes": 60}`)
+  months = `[{"month": "2026-03", "invoiced": 70}]`
+  with_tool(() => {
+    result = run_march(none, [both], samples, months: months)
+    expect rows_of(result, "original") == ["8922 0 6 1 00:35 60.000000 60.00"]
+    expect rows_of(result, "corrected") == ["8920 0 8 2 00:30 40.000000 40.00"]
+    expect rows_of(result, "clock") == ["00:10 00:20 decisive 40.00 60.00"]
+    expect result.stdout.contains("The credit is against the invoice's 70.00")
+    expect summary_of(result) == "Total credit: 30.00\n"
+
+    expect run_march(none, [one], samples, months: months) == unusable("two rates", "03-01T00:15")
+    expect run_march(none, [shift], samples, months: months) == unusable("two rates", "03-01T00:10")
+  })
+}
+
+fn reset_at_peak(direction: Str?) -> Text { directed_json("reset", direction, "00:10", "00:15") }
+
+test "a negative rate can be excused" with scenarios {
+  samples = eight_csv().replace(",90000000", ",-90000000")
+  with_tool(() => {
+    result = run_march(none, [reset_at_peak(none)], samples)
+    expect rows_of(result, "original") == ["8921 0 7 1 00:20 70.000000 70.00"]
+    expect rows_of(result, "corrected") == ["8920 1 7 1 00:20 70.000000 70.00"]
+    expect rows_of(result, "reset") == ["00:10 00:15 no_effect 70.00 70.00"]
+    expect run_march(none, [], samples) == unusable("a negative rate", "03-01T00:10")
+  })
+}
+
+// The eight rates are inbound, and outbound is 50 Mbps in each of their slots.
+fn steady_out_csv() -> Text {
+  two_way_header + march_rows("a", eight_in).replace("\n", ",50000000\n")
+}
+
+test "a negative rate has to be excused in its own direction" with scenarios {
+  samples = steady_out_csv().replace(",90000000", ",-90000000")
+  with_tool(() => {
+    expect rows_of(run_march(by_percentile, [reset_at_peak("in")], samples), "corrected")
+      == ["in 8920 1 7 1 00:20 70.000000 70.00", "out 8920 0 8 2 00:00 50.000000"]
+    expect run_march(by_percentile, [reset_at_peak("out")], samples)
+      == unusable("a negative inbound rate", "03-01T00:10")
+  })
+}
+
+test "unusable rates don't stop a bill that they have no part in" with scenarios {
+  samples = eight_csv()
+    + "z,2026-03-01T00:00:00Z,-5000000\n"
+    + "a,2026-02-28T23:55:00Z,1000000\na,2026-02-28T23:55:00Z,2000000\n"
+  shift = dispute_json("clock", "02-28T23:55", "03-01T00:00", `{"shift_minutes": 60}`)
+  with_tool(() => {
+    expect run_march(none, [], samples) == run_march(none, [], eight_csv())
+    expect run_march(none, [shift], samples) == unusable("two rates", "02-28T23:55")
+  })
+}
