@@ -973,9 +973,9 @@ test "each month's last note counts the slots whose rows are stamped apart" (see
 }
 
 // `rates` is "two rates" or "a negative rate", with any direction, and `time` is in 2026.
-fn unusable(rates: Str, time: Str) -> CommandResult {
+fn unusable(rates: Str, time: Str, link: Str = "a") -> CommandResult {
   refused(
-    "in the samples: link \"a\" has {rates} for 2026-{time}:00Z. "
+    "in the samples: link \"{link}\" has {rates} for 2026-{time}:00Z. "
       + "An excuse or a recovery for that slot would let it pass"
   )
 }
@@ -1038,5 +1038,122 @@ test "unusable rates don't stop a bill that they have no part in" with scenarios
   with_tool(() => {
     expect run_march(none, [], samples) == run_march(none, [], eight_csv())
     expect run_march(none, [shift], samples) == unusable("two rates", "02-28T23:55")
+  })
+}
+
+// Slots count from the start of March. Rates are in Mbps, with one for each of the file's columns.
+data DrawnRow { link: Text, slot: Int, rates: List<Int?> }
+
+// Without a shift, it's an excuse or an empty recovery. Without a column, it's for all of them.
+data DrawnDispute { link: Text, column: Int?, from: Int, to: Int, shift: Int?, remedy: Text }
+
+fn draw_rows(edit rng: random.Rng, columns: Int) -> List<DrawnRow> {
+  var rows = List<DrawnRow>()
+  for link in ["a", "b", "z"] {
+    for slot in -3..3 {
+      usual = List.filled_by(columns, _ => rng.below(9))
+      odd: List<Int?> = [none, -1, 0, 9]
+      for _ in 0..1 + rng.below(3) {
+        rates =
+          usual.map(rate => if rng.below(12 * columns) == 0 { odd[rng.below(4)] } else { rate })
+        rows.push(DrawnRow { link, slot, rates })
+      }
+    }
+  }
+
+  rows
+}
+
+fn draw_dispute(edit rng: random.Rng, columns: Int) -> DrawnDispute {
+  from = rng.below(6) - 4
+  offset = rng.below(7) - 3
+  kind = rng.below(3)
+  remedies: List<Text> = [
+    `"excuse"`,
+    `{"recover_samples": []}`,
+    "\{\"shift_minutes\": {offset * 5}}",
+  ]
+  DrawnDispute {
+    link: ["a", "b"][rng.below(2)],
+    column: if columns == 2 and (kind == 1 or rng.below(2) == 0) { rng.below(2) } else { none },
+    from,
+    to: from + 1 + rng.below(6),
+    shift: if kind == 2 { offset } else { none },
+    remedy: remedies[kind],
+  }
+}
+
+fn slot_time(slot: Int) -> time.Timestamp { time.Timestamp.of(march_moment(slot * 300)) }
+
+fn DrawnDispute.json(self, id: Int) -> Text {
+  direction = if @column is some(at) { "\"direction\": \"{["in", "out"][at]}\"," } else { "" }
+  """
+    \{
+      "id": "{id}", "links": ["{@link}"], {direction}
+      "from": "{slot_time(@from)}", "to": "{slot_time(@to)}", "remedy": {@remedy}
+    }
+    """
+}
+
+fn drawn_csv(rows: [DrawnRow]) -> Text {
+  var text: Text = if rows[0].rates.size == 1 { "link,time,bps\n" } else { two_way_header }
+  for row in rows {
+    cells = row.rates.map(rate => if rate is some(mbps) { "{mbps * 1_000_000}" } else { "" })
+    text.add("{row.link},{slot_time(row.slot)},{cells.join(",")}\n")
+  }
+
+  text
+}
+
+// The ticket's three reasons to count an unusable slot as a gap, if just March is listed.
+fn may_be_a_gap(row: DrawnRow, column: Int, disputes: [DrawnDispute]) -> Bool {
+  covering = disputes.filter(
+    dispute => dispute.link == row.link
+      and (dispute.column is none or dispute.column == column)
+      and dispute.from <= row.slot < dispute.to
+  )
+  is_brought_in = covering.any(dispute => dispute.shift is some(offset) and row.slot + offset >= 0)
+  covering.any(dispute => dispute.shift is none)
+    or (row.slot < 0 and not is_brought_in)
+    or row.link == "z"
+}
+
+test "an unusable slot is billed as a gap or is refused, in any order of the rows" (seed: u32)
+    with scenarios {
+  var rng = random.new(seed)
+  terms: List<Str?> = [none, by_percentile, by_sample]
+  term = terms[rng.below(3)]
+  columns = if term is none { 1 } else { 2 }
+  var rows = draw_rows(edit rng, columns)
+  disputes = List.filled_by(rng.below(5), _ => draw_dispute(edit rng, columns))
+
+  var emptied = copy rows, refusals = List<CommandResult>()
+  for at, row in rows {
+    for column in 0..columns {
+      rates = rows
+        .filter(other => other.link == row.link and other.slot == row.slot)
+        .filter_map(other => other.rates[column])
+      if rates.all(rate => rate >= 0 and rate == rates[0]) { continue }
+      emptied[at].rates[column] = none
+      if may_be_a_gap(row, column, disputes) { continue }
+      direction = if term is none { "" } else { ["inbound ", "outbound "][column] }
+      is_negative = rates.any(rate => rate < 0)
+      fault = if is_negative { "a negative {direction}rate" } else { "two {direction}rates" }
+      refusals.push(unusable(fault, "{slot_time(row.slot)}"[5..16], row.link))
+    }
+  }
+
+  entries = List.filled_by(disputes.size, at => disputes[at].json(at))
+  pool = `["a", "b"]`
+  with_tool(() => {
+    result = run_march(term, entries, drawn_csv(rows), links: pool)
+    if refusals.is_empty() {
+      expect result == run_march(term, entries, drawn_csv(emptied), links: pool)
+    } else {
+      expect refusals.has(result)
+    }
+
+    rng.shuffle(edit rows)
+    expect run_march(term, entries, drawn_csv(rows), links: pool) == result
   })
 }
