@@ -185,6 +185,8 @@ link's sample in the slot that set the bill. For several periods, give the dispu
 `remedy.period_between(from, to)` gives a dispute's period from its times. To recover from counters,
 get the dispute's period first, from `period_to_repair(from, to)`, and pass it to
 `series_from_counters(polls, period)`, which refuses readings that say nothing about it.
+For samples that may have negative or contradicted rates, make a `Record` of `RawSample`s, and get the
+`Link` from `record.to_link(disputes, periods)`. Reopen only those periods with it.
 [example/demo.stet](example/demo.stet) is a whole program to start from, once you change its import.
 
 For idle time, give the `Contract` `excuse_rule: :idle`. A bill with only idle time left is unpriced

@@ -12,6 +12,7 @@ import ./src/rebill/findings
 import ./src/rebill/gaps
 import ./src/rebill/ranking
 import ./src/rebill/rebill
+import ./src/rebill/records
 import ./src/rebill/samples
 import ./src/rebill/slots
 import ./src/rebill/tariff
@@ -43,6 +44,9 @@ pub type Series = samples.Series
 pub type Sample = samples.Sample
 pub type Rate = samples.Rate
 pub type Contradiction = samples.Contradiction
+pub type Record = records.Record
+pub type RawSample = records.RawSample
+pub type UnusableSlot = records.UnusableSlot
 pub type Poll = counters.Poll
 pub type UselessReadings = counters.UselessReadings
 pub type Slot = slots.Slot
