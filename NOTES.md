@@ -28,12 +28,18 @@
 12. Swapping inbound and outbound in all my samples and disputes changes no price or verdict.
 13. Under `idle`, in a month that has no gaps without it, an excuse never raises my price.
 14. A contract without `excuse_rule` gets the same answers and report as one with `skip`.
-15. A recorded rate never sets my bill if its line was cut short.
+15. A recorded rate never sets my bill if its line was cut short, it's negative, or another row
+    contradicts it, whatever the order of the rows.
 
 ## Other rules that a user would notice
 
 - A sample or a counter reading belongs to the slot that starts nearest to its time.
-- A repeated sample counts once. Two different ones for the same link, slot and direction are refused.
+- A repeated sample counts once. A recovered sample that's negative, or that another contradicts, is
+  refused.
+- A refusal for an unusable slot names the start of the slot, and not the row's own stamp. It's the
+  earliest, in the first link and direction that has one.
+- A recorded rate that isn't a whole number or doesn't fit in 64 bits is a bad row, even if it's negative.
+  No dispute lets it pass.
 - Rows for other links are checked and then ignored. A listed link with no rows at all is refused.
 - White space around a link is any of Unicode's, such as a no-break space. A zero-width space isn't
   one of those, so a name that has one is another link's.

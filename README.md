@@ -32,6 +32,15 @@ A row whose link is empty, or begins or ends with white space, is refused, which
 A file whose last line has no line ending is refused, as it may be cut short. If it's whole, add one.
 **A cut between lines can't be seen,** and the rows that were lost are then gaps.
 
+A counter reset can leave a negative rate, and a clock that's set back can give a slot two different
+ones. Such a slot has no usable rate for that link and direction, whatever other rows it has. It's a gap
+in the record, in the original bill too, if any of these is so. Otherwise the file is refused.
+
+- An excuse or a recovery for that link and direction covers the slot where it's stamped. Keep that
+  dispute in the case, whatever its verdict.
+- It's outside the listed months, and no shift brings it into one.
+- Its link isn't billed.
+
 Each row goes to the slot that starts nearest to its time, so **pooled samples can be nearly five
 minutes apart,** and two that are a second apart can land in different slots. If several links are
 billed, a month's last note counts the slots in which their rows are stamped more than 150 seconds
@@ -253,8 +262,11 @@ With `directions`, it takes about twice the time, and 260 MB.
   - A dispute names no link, or one that isn't billed.
   - Recovered samples are for several links, or are outside their dispute's period.
   - In one direction of one link, two recoveries overlap, or two shifts move or land on the same slot.
-- Once a link's samples are read, they're refused only if two give one slot different rates. Otherwise
-  all are kept, and their order and any repeats make no difference.
+- Once a billed link's samples are read, a slot with a negative rate or two different ones is left as a
+  gap, so none of its rates can set a bill. Every other slot keeps its rate. The samples are refused just
+  when such a slot is neither excused nor recovered, and is in a listed month or is shifted into one.
+- Once a recovery's samples are read, they're refused only if two give one slot different rates.
+  Otherwise all are kept, and their order and any repeats make no difference.
 - `nearest_slot` gives the slot that starts nearest to a time, and `period_between` gives just the slots
   that a dispute's times touch.
 - A dispute in a case file covers every sample whose five minutes are wholly inside its times. A shift

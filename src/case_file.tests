@@ -105,6 +105,8 @@ test "a dispute that can't be applied is refused" {
   sample = `{"time": "1970-01-01T00:05:00Z", "bps":`
   expect refusal(`"excuse"`, "\{\"recover_samples\": [{sample} 1}, {sample} 2}]}")
     == `dispute "d" has two readings for 1970-01-01T00:05:00Z`
+  expect refusal(`"excuse"`, "\{\"recover_samples\": [{sample} -1}]}")
+    .ends_with("can't be negative")
 }
 
 test "a recovery from counters needs usable times too" {

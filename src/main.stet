@@ -3,7 +3,7 @@ import cli
 import io
 import system
 import ./case_file
-import /rebill { Case, Slot }
+import /rebill { Case, Link, Record, Slot }
 import ./report { MonthResult, Report }
 import ./sample_file { SampleFile }
 
@@ -28,7 +28,11 @@ fn reopen_months(options: Options) -> Report {
     fail BadInput { message: "in the samples: {e}" }
   }
 
-  case = Case(file.contract, samples.links, file.disputes) catch e {
+  links = links_for(file, samples.records) catch e {
+    fail BadInput { message: "in the samples: {e}" }
+  }
+
+  case = Case(file.contract, links, file.disputes) catch e {
     fail BadInput { message: "in the case: {e}" }
   }
 
@@ -38,6 +42,11 @@ fn reopen_months(options: Options) -> Report {
 fn samples_for(file: case_file.CaseFile, sample_text: Str) -> SampleFile {
   if file.contract.directions is none { return sample_file.parse(sample_text, file.link_names) }
   sample_file.parse_two_way(sample_text, file.link_names)
+}
+
+fn links_for(file: case_file.CaseFile, records: [Record]) -> List<Link> {
+  periods = file.months.map(month => month.period)
+  records.map(record => record.to_link(file.disputes, periods))
 }
 
 fn report_on(case: Case, months: [case_file.Month], slots_apart: [Slot]) -> Report {

@@ -204,9 +204,8 @@ test "bad input is refused, and no report is printed" with scenarios {
     write_file("other", samples_csv.replace("a,", "b,"))
     expect run_command("case other") == refused(`in the samples: link "a" has no rows`)
 
-    write_file("clash", samples_csv.replace("00:15", "00:10"))
-    expect run_command("case clash")
-      == refused(`in the samples: link "a" has two rates for 2026-02-01T00:10:00Z`)
+    write_file("clash", samples_csv.replace("00:15", "00:05"))
+    expect run_command("case clash") == unusable("two rates", "02-01T00:05")
   })
 }
 
@@ -549,11 +548,8 @@ test "links are pooled in each direction before the higher is chosen" with scena
 // The report doesn't show these, but a caller of the library gets them.
 fn link_rates_of_last_run() -> List<rebill.Rate> {
   file = case_file.parse(scenarios.read_file("case") else panic("not written"))
-  case = Case(
-    file.contract,
-    samples_for(file, scenarios.read_file("samples") else panic("not written")).links,
-    file.disputes,
-  )
+  samples = samples_for(file, scenarios.read_file("samples") else panic("not written"))
+  case = Case(file.contract, links_for(file, samples.records), file.disputes)
   :priced(charge) = case.reopen(file.months[0].period).corrected.outcome else return []
   charge.link_rates
 }
@@ -634,7 +630,7 @@ test "samples that contradict or lack a direction are refused, as is an unknown 
   term = each(by_percentile, by_sample)
   with_tool(() => {
     expect run_march(term, [], "{two_way_csv}a,2026-03-01T00:00:00Z,90000000,11000000\n")
-      == refused(`in the samples: link "a" has two outbound rates for 2026-03-01T00:00:00Z`)
+      == unusable("two outbound rates", "03-01T00:00")
     expect run_march(term, [], inbound_csv()) == refused(
       `in the samples: in_bps: there's no column with this name (no field matches 'bps'), on line 2`
     )

@@ -3,7 +3,7 @@
 import csv
 import time
 import unicode
-import /rebill { Direction, Link, Rate, Sample, Series, Slot }
+import /rebill { RawSample, Record, Slot }
 import ./stamps { Stamps }
 
 // A row with a stray space or no name would be ignored as another link's, and its sample lost.
@@ -12,25 +12,22 @@ type LinkName = Text
     "can't be empty, or begin or end with white space"
 
 // An empty bps cell is a missing sample, just as an absent row is.
-data Row { link: LinkName, time: time.Timestamp, bps: Rate? }
+data Row { link: LinkName, time: time.Timestamp, bps: Int? }
 
 Row is csv.Csv
 
-data TwoWayRow { link: LinkName, time: time.Timestamp, in_bps: Rate?, out_bps: Rate? }
+data TwoWayRow { link: LinkName, time: time.Timestamp, in_bps: Int?, out_bps: Int? }
 
 TwoWayRow is csv.Csv
 
-data TwoWaySamples { inbound: List<Sample> = [], outbound: List<Sample> = [] }
+data TwoWaySamples { inbound: List<RawSample> = [], outbound: List<RawSample> = [] }
 
 pub data SampleFile {
-  links: List<Link>,
+  records: List<Record>,
   slots_apart: List<Slot>,  // Where those links' rows are stamped too far apart to be simultaneous.
 }
 
-pub type InvalidSamples =
-  | cut_short
-  | absent_link(name: Text)
-  | contradiction(name: Text, slot: Slot, direction: Direction?)
+pub type InvalidSamples = cut_short | absent_link(name: Text)
 
 InvalidSamples is Shown {
   fn text(self) -> Text {
@@ -38,10 +35,6 @@ InvalidSamples is Shown {
       :cut_short => "the last line has no line ending, so the file may be cut short. "
         + "If it's whole, add the line ending"
       :absent_link(name) => "link \"{name}\" has no rows"
-      :contradiction(name, slot, direction) => {
-        rates = if direction is some(known) { "{known.name} rates" } else { "rates" }
-        "link \"{name}\" has two {rates} for {rebill.timestamp_of(slot)}"
-      }
     }
   }
 }
@@ -53,26 +46,26 @@ pub fn check_ending(file: [u8]) {
   if file.trim_partial_char().utf8() is not none { fail InvalidSamples.cut_short }
 }
 
-// Returns the named links, in that order. The file may hold other contracts' links too.
+// Returns the named links' records, in that order. The file may hold other contracts' links too.
 pub fn parse(text: Str, names: [Text]) -> SampleFile {
-  var by_link = Map<Text, List<Sample>>(), stamped = Stamps(names)
+  var by_link = Map<Text, List<RawSample>>(), stamped = Stamps(names)
   var reader = csv.named_reader(text, ',')
   while reader.next() {
     row = reader.decode<Row>()
     stamped.add(row.link, row.time)
     edit recorded = by_link.get_or_insert(row.link, [])
     if row.bps is some(rate) {
-      recorded.push(Sample { slot: rebill.nearest_slot(row.time.moment()), rate })
+      recorded.push(RawSample { slot: rebill.nearest_slot(row.time.moment()), rate })
     }
   }
 
-  links = names.map(name => {
+  records = names.map(name => {
     // This is most likely a misspelled name, which would otherwise make every slot a gap.
     found = by_link.get(name) else fail InvalidSamples.absent_link(name)
-    link_from(name, none, found)
+    Record { name, samples: found }
   })
 
-  SampleFile { links, slots_apart: stamped.slots_apart() }
+  SampleFile { records, slots_apart: stamped.slots_apart() }
 }
 
 // The same for a contract with `directions`, so each link comes twice: inbound and then outbound.
@@ -84,24 +77,16 @@ pub fn parse_two_way(text: Str, names: [Text]) -> SampleFile {
     stamped.add(row.link, row.time)
     edit recorded = by_link.get_or_insert(row.link, TwoWaySamples {})
     slot = rebill.nearest_slot(row.time.moment())
-    if row.in_bps is some(rate) { recorded.inbound.push(Sample { slot, rate }) }
-    if row.out_bps is some(rate) { recorded.outbound.push(Sample { slot, rate }) }
+    if row.in_bps is some(rate) { recorded.inbound.push(RawSample { slot, rate }) }
+    if row.out_bps is some(rate) { recorded.outbound.push(RawSample { slot, rate }) }
   }
 
-  var links = List<Link>()
+  var records = List<Record>()
   for name in names {
     found = by_link.get(name) else fail InvalidSamples.absent_link(name)
-    links.push(link_from(name, :inbound, found.inbound))
-    links.push(link_from(name, :outbound, found.outbound))
+    records.push(Record { name, samples: found.inbound, direction: :inbound })
+    records.push(Record { name, samples: found.outbound, direction: :outbound })
   }
 
-  SampleFile { links, slots_apart: stamped.slots_apart() }
-}
-
-fn link_from(name: Str, direction: Direction?, samples: [Sample]) -> Link {
-  recorded = Series.of(samples) catch e {
-    fail InvalidSamples.contradiction(name, e.slot, direction)
-  }
-
-  Link { name, recorded, direction }
+  SampleFile { records, slots_apart: stamped.slots_apart() }
 }

@@ -1,7 +1,13 @@
+import /rebill { Link, Period, Sample, UnusableSlot }
 import ./rebill/fixtures { two_way }
 
+// The links, if the first day of 1970 is billed and there's no dispute.
+fn SampleFile.links(self) -> List<Link> {
+  @records.map(record => record.to_link([], [Period { from: 0, to: 288 }]))
+}
+
 fn link_a(rows: Str) -> List<Sample> {
-  parse("link,time,bps\n{rows}", ["a"]).links[0].recorded.samples
+  parse("link,time,bps\n{rows}", ["a"]).links()[0].recorded.samples
 }
 
 test "an empty cell is a gap, and a zero is a sample" {
@@ -14,8 +20,10 @@ test "an empty cell is a gap, and a zero is a sample" {
   expect link_a(rows) == [Sample { slot: 0, rate: 0 }, Sample { slot: 2, rate: 70 }]
 }
 
+const bad_rates: List<Text> = ["1.5", "-1.5", "NaN", "9223372036854775808", "-9223372036854775809"]
+
 test "a bad rate is refused, with its line" {
-  rate = each("-1", "1.5", "NaN", "9223372036854775808")
+  rate = each(bad_rates)
   expect link_a("a,1970-01-01T00:00:00Z,{rate}") fails csv.RecordError {
     column: "bps",
     line: 2,
@@ -36,9 +44,12 @@ test "a file without the bps column isn't read as all gaps" {
 
 test "a link needs rows, and they have to agree" {
   expect link_a("b,1970-01-01T00:00:00Z,1") fails InvalidSamples.absent_link("a")
-  expect link_a(
-    "a,1970-01-01T00:00:00Z,1\na,1970-01-01T00:01:00Z,2"
-  ) fails InvalidSamples.contradiction("a", 0, none)
+  expect link_a("a,1970-01-01T00:00:00Z,1\na,1970-01-01T00:01:00Z,2") fails UnusableSlot {
+    link: "a",
+    slot: 0,
+    direction: none,
+    ..,
+  }
 }
 
 test "a row goes to the slot that starts nearest to its time" {
@@ -53,7 +64,7 @@ test "links come back in the order asked for, each with only its own rows" {
     A,1970-01-01T00:00:00Z,2
     b,1970-01-01T00:00:00Z,3
     """
-  links = parse(text, ["b", "A", "a"]).links
+  links = parse(text, ["b", "A", "a"]).links()
   expect links.map(link => link.name) == ["b", "A", "a"]
   expect links.map(link => link.recorded.samples.map(sample => sample.rate)) == [[3], [2], [1]]
 }
@@ -63,7 +74,7 @@ test "a link whose rates are all empty is all gaps" {
 }
 
 test "a bad row is refused after good ones, even if it's another link's" {
-  rows = "a,1970-01-01T00:00:00Z,1\n{each("a", "b")},1970-01-01T00:05:00Z,-1"
+  rows = "a,1970-01-01T00:00:00Z,1\n{each("a", "b")},1970-01-01T00:05:00Z,1.5"
   expect link_a(rows) fails csv.RecordError { column: "bps", line: 3, .. }
 }
 
@@ -101,7 +112,7 @@ test "a bad link is refused with its line in the file, even if its rate is empty
 }
 
 fn two_way_a(rows: Str) -> List<Link> {
-  parse_two_way("link,time,in_bps,out_bps\n{rows}", ["a"]).links
+  parse_two_way("link,time,in_bps,out_bps\n{rows}", ["a"]).links()
 }
 
 test "an empty cell is a gap in its own direction, which another row may fill" {
@@ -122,19 +133,30 @@ test "both directions of each link come back in the order asked for, and bps is 
     2,junk,1,a,1970-01-01T00:00:00Z
     4,junk,3,b,1970-01-01T00:00:00Z
     """
-  expect parse_two_way(text, ["b", "a"]).links == two_way("b", [3], [4]) + two_way("a", [1], [2])
+  expect parse_two_way(text, ["b", "a"]).links() == two_way("b", [3], [4]) + two_way("a", [1], [2])
   expect parse_two_way(text, ["a", "c"]) fails InvalidSamples.absent_link("c")
 }
 
 test "rows have to agree in each direction" {
   first = "a,1970-01-01T00:00:00Z,1,2\na,1970-01-01T00:01:00Z"
-  expect two_way_a("{first},9,2") fails InvalidSamples.contradiction("a", 0, some(:inbound))
-  expect two_way_a("{first},1,9") fails InvalidSamples.contradiction("a", 0, some(:outbound))
+  expect two_way_a("{first},9,2") fails UnusableSlot {
+    link: "a",
+    slot: 0,
+    direction: some(:inbound),
+    ..,
+  }
+
+  expect two_way_a("{first},1,9") fails UnusableSlot {
+    link: "a",
+    slot: 0,
+    direction: some(:outbound),
+    ..,
+  }
 }
 
 test "a row with two rates is checked as any other is, even if it's another link's" {
   start = "{each("a", "b")},1970-01-01T00:00:00Z"
-  rate = each("-1", "1.5", "NaN", "9223372036854775808")
+  rate = each(bad_rates)
   expect two_way_a("{start},{rate},1") fails csv.RecordError { column: "in_bps", line: 2, .. }
   expect two_way_a("{start},1,{rate}") fails csv.RecordError { column: "out_bps", line: 2, .. }
   expect two_way_a(" {start},1,1") fails csv.RecordError { column: "link", line: 2, .. }
