@@ -1153,3 +1153,29 @@ test "an unusable slot is billed as a gap or is refused, in any order of the row
     expect run_march(term, entries, drawn_csv(rows), links: pool) == result
   })
 }
+
+test "a dispute that only takes a price away isn't one to press too" with scenarios {
+  april = 31 * 288
+  var samples = "link,time,bps\n"
+  for slot in 0..61 * 288 {
+    mbps = if 29 * 288 <= slot < april { 90 } else { 10 }
+    if slot != april { samples.add("a,{slot_time(slot)},{mbps * 1_000_000}\n") }
+  }
+
+  disputes = [
+    dispute_json("tests", "03-30T00:00", "04-01T01:00", `"excuse"`),
+    dispute_json("reset-1", "04-10T00:00", "04-10T00:05", `{"recover_samples": []}`),
+    dispute_json("reset-2", "04-20T00:00", "04-20T00:05", `{"recover_samples": []}`),
+  ]
+  months = `[{"month": "2026-03", "invoiced": 90}, {"month": "2026-04", "invoiced": 15}]`
+  with_tool(() => {
+    result = run_march(none, disputes, samples, "refuse", percentile: 95, months: months)
+    expect rows_of(result, "2026-03:", 1) == ["credit 80.00"]
+    expect result.stdout.contains("No corrected price: the gap rule refuses")
+    verdicts = ["tests", "reset-1", "reset-2"]
+      .flat_map(id => rows_of(result, id, 1))
+      .map(row => "{row.words().list()[2]}")
+    expect verdicts == ["decisive", "unknown", "unknown", "unknown"]
+    expect not result.stdout.contains("Press these too")
+  })
+}

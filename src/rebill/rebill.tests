@@ -58,6 +58,18 @@ test "a dispute that changes nothing isn't one to press too" {
   expect case.also_to_press(["outage"], [four_slots, Period { from: 4, to: 8 }]) == ["spike"]
 }
 
+test "a period with no corrected price needs nothing pressed" {
+  // The excuse covers the second period's gap, and the recovery leaves another.
+  case = Case(
+    contract_at(100, :refuse),
+    [link_with("a", [10, 10, 10, 90, none, 10, 10, 10])],
+    [dispute_on("a", 3, 5, :excuse, "tests"), dispute_on("a", 6, 7, :recover(series_from(6, [])))],
+  )
+  periods = [four_slots, Period { from: 4, to: 8 }]
+  expect case.also_to_press(["tests"], periods).is_empty()
+  expect case.also_to_press([], periods) == ["tests"]
+}
+
 test "periods may overlap or be out of order, and a dispute may run off the calendar" {
   calendar = Period { from: -1_921_535_841, to: 1_921_535_841 }
   case = case_with([
