@@ -56,6 +56,15 @@ fn report_on(case: Case, months: [case_file.Month], slots_apart: [Slot]) -> Repo
     case.is_won_by(report.mattered_ids(result.months) + result.also_to_press, month.period)
   }
 
+  // Dropping any one of those listed beside them loses a corrected price that the report shows.
+  claim every id in result.also_to_press {
+    rest = report.mattered_ids(result.months) + result.also_to_press.filter(other => other != id)
+    any at, month in months {
+      result.months.get(at)?.rebill.corrected.price() is not none
+        and not case.is_won_by(rest, month.period)
+    }
+  }
+
   // Unless the report points a dispute out, its total leaves out nothing that the disputes change.
   claim if result.reaching_outside.is_empty() and result.unheard_ids().is_empty() {
     case.changes_no_price_outside(months.map(month => month.period))

@@ -324,21 +324,41 @@ test "findings match the model" (seed: u32) {
   }
 }
 
-test "any disputes can be added to until they win every period's price" (seed: u32, chosen: u8) {
-  case = draw_case(seed, each(rules), each(ExcuseRule.all))
-  periods = [Period { from: 0, to: 4 }, month, Period { from: 16, to: slot_count }]
+const three_periods = [Period { from: 0, to: 4 }, month, Period { from: 16, to: slot_count }]
+
+// The ids of the disputes whose bits are set.
+fn chosen_ids(case: Case, chosen: u8) -> List<Text> {
   var ids = List<Text>()
   for at, dispute in case.disputes {
     if ((chosen >> at) & 1) == 1 { ids.push(dispute.id) }
   }
 
-  added = case.also_to_press(ids, periods)
+  ids
+}
+
+test "any disputes can be added to until they win every period's price" (seed: u32, chosen: u8) {
+  case = draw_case(seed, each(rules), each(ExcuseRule.all))
+  ids = chosen_ids(case, chosen)
+  added = case.also_to_press(ids, three_periods)
   expect not added.any(id => ids.has(id))
   pressed = case.disputes.filter(dispute => ids.has(dispute.id) or added.has(dispute.id))
   expect model_cents(case, pressed) == model_cents(case, case.disputes)
-  for period in periods {
+  for period in three_periods {
     expect Case(case.contract, case.links, pressed).reopen(period).credit
       == case.reopen(period).credit
+  }
+}
+
+test "each dispute to press too is needed for a corrected price" (seed: u32, chosen: u8) {
+  case = draw_case(seed, each(rules), each(ExcuseRule.all))
+  ids = chosen_ids(case, chosen)
+  added = case.also_to_press(ids, three_periods)
+  for id in added {
+    rest = case.disputes.filter(dispute => dispute.id != id and (ids + added).has(dispute.id))
+    expect three_periods.any(
+      period => case.reopen(period).corrected.price() is some(price)
+        and Case(case.contract, case.links, rest).reopen(period).corrected.price() != price
+    )
   }
 }
 
