@@ -17,7 +17,8 @@
 5. My credit is what I was billed less the corrected price, to the cent, and a lower rate never
    costs more.
 6. If I press only the disputes that I'm told mattered, I get the whole credit. That holds for each
-   month by its verdicts, and for all of them at once with any that I'm told to press too.
+   month by its verdicts, and for all that have a corrected price at once, with any that I'm told to
+   press too.
 7. The order in which I list samples, links or disputes doesn't change a price.
 8. If no dispute is listed as reaching outside my months or as touching none, my disputes change no
    other month's price.
@@ -30,6 +31,7 @@
 14. A contract without `excuse_rule` gets the same answers and report as one with `skip`.
 15. A recorded rate never sets my bill if its line was cut short, it's negative, or another row
     contradicts it, whatever the order of the rows.
+16. Dropping any one dispute under "Press these too" loses a corrected price that the report shows.
 
 ## Other rules that a user would notice
 

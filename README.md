@@ -176,6 +176,7 @@ only that one is rejected. The `decisive` and `joint` disputes together give the
 
 A verdict is for one month. A dispute that mattered in one month can also change another's price,
 and it then takes more disputes to offset it there. The report lists any such under "Press these too".
+A month with no corrected price needs nothing pressed for it.
 
 The total credit is only for the months that are listed. Just before it, the report names any
 disputes that touch none of them, and then any that touch one but also reach outside them, whatever
@@ -189,7 +190,7 @@ In another project, run `stet add THIS_FOLDER lab/rebill`, and write `import lab
 `Case(contract, links, disputes)`, and call `case.reopen(period)` for each billing period, which
 `Period.of_month` gives for a calendar month. Besides what the report shows, the result has each
 link's sample in the slot that set the bill. For several periods, give the disputes that mattered to
-`case.also_to_press`, which returns any others that the whole credit needs.
+`case.also_to_press`, which returns any others that the corrected prices need.
 `case.reaching_outside(periods)` returns the disputes that touch them and also reach outside them.
 `remedy.period_between(from, to)` gives a dispute's period from its times. To recover from counters,
 get the dispute's period first, from `period_to_repair(from, to)`, and pass it to
@@ -245,9 +246,9 @@ With `directions`, it takes about twice the time, and 260 MB.
   without.
 - A month's `decisive` and `joint` disputes give it the same price as all the disputes do. Dropping any
   one that's `joint` would lose that price.
-- Every month's `decisive` and `joint` disputes, with those under "Press these too", get all the
-  corrected prices at once. Dropping any one under "Press these too" would lose a price, and that list
-  is empty if it isn't needed.
+- Every month's `decisive` and `joint` disputes, with those under "Press these too", get the corrected
+  price of every month that has one, all at once. Dropping any one under "Press these too" would lose one
+  of those prices, and that list is empty if it isn't needed.
 - The disputes listed as reaching outside the months are just those that reach both a slot inside them
   and a slot outside. If there are none, and every dispute touches a listed month, the disputes change
   no other month's price.

@@ -51,7 +51,7 @@ fn links_for(file: case_file.CaseFile, records: [Record]) -> List<Link> {
 
 fn report_on(case: Case, months: [case_file.Month], slots_apart: [Slot]) -> Report {
   // Pressing the disputes that mattered in any month, and those listed beside them, gets every
-  // month's corrected price.
+  // corrected price.
   claim every month in months {
     case.is_won_by(report.mattered_ids(result.months) + result.also_to_press, month.period)
   }

@@ -342,10 +342,11 @@ test "any disputes can be added to until they win every period's price" (seed: u
   added = case.also_to_press(ids, three_periods)
   expect not added.any(id => ids.has(id))
   pressed = case.disputes.filter(dispute => ids.has(dispute.id) or added.has(dispute.id))
-  expect model_cents(case, pressed) == model_cents(case, case.disputes)
+  if model_cents(case, case.disputes) is some(cents) { expect model_cents(case, pressed) == cents }
   for period in three_periods {
-    expect Case(case.contract, case.links, pressed).reopen(period).credit
-      == case.reopen(period).credit
+    reopened = case.reopen(period)
+    if reopened.corrected.price() is none { continue }
+    expect Case(case.contract, case.links, pressed).reopen(period).credit == reopened.credit
   }
 }
 

@@ -251,9 +251,9 @@ spec fn straddles(dispute: Dispute, periods: [Period]) -> Bool {
   reaches_in and reaches_out
 }
 
-// The ids of the disputes to press beside `pressed`, so that every period gets its corrected price.
-// A verdict is for one period, and a dispute that mattered in one can change the price of another,
-// where it then takes more disputes to offset it.
+// The ids of the disputes to press beside `pressed`, so that every period that has a corrected
+// price gets it. A verdict is for one period, and a dispute that mattered in one can change the
+// price of another, where it then takes more disputes to offset it.
 pub fn Case.also_to_press(self, pressed: [Text], periods: [Period]) -> List<Text> {
   claim every period in periods { @is_won_by(pressed + result, period) }
   claim if periods.all(period => @is_won_by(pressed, period)) { result.size == 0 }
@@ -307,8 +307,13 @@ spec fn Case.needs(self, id: Text, pressed: [Text], others: [Text], periods: [Pe
   not periods.all(period => @is_won_by(pressed + others.filter(other => other != id), period))
 }
 
-// True if pressing just these disputes gets the price that all of them do.
+// True if pressing just these disputes gets the period's corrected price, or it has none to get.
 pub spec fn Case.is_won_by(self, ids: [Text], period: Period) -> Bool {
+  @hearing_of(period).cents_with(@disputes) is none or @costs_the_same_with(ids, period)
+}
+
+// True if just these disputes give the price that all of them do, or both leave it without one.
+spec fn Case.costs_the_same_with(self, ids: [Text], period: Period) -> Bool {
   whole = @hearing_of(period)
   whole.cents_if(id => ids.has(id)) == whole.cents_with(@disputes)
 }
@@ -316,17 +321,17 @@ pub spec fn Case.is_won_by(self, ids: [Text], period: Period) -> Bool {
 // True if any period apart from these costs the same with no dispute pressed as with all of them.
 pub spec fn Case.changes_no_price_outside(self, periods: [Period]) -> Bool {
   every other: Period {
-    periods.any(period => period.overlaps(other)) or @is_won_by([], other)
+    periods.any(period => period.overlaps(other)) or @costs_the_same_with([], other)
   }
 }
 
 fn Case.wins(self, ids: [Text], period: Period) -> Bool {
   claim result == @is_won_by(ids, period)
 
+  corrected = billing.bill(@contract, @links, @disputes, period).price() else return true
   pressed = Set.of(ids)
   upheld = @disputes.filter(dispute => pressed.has(dispute.id))
-  billing.bill(@contract, @links, upheld, period).price()
-    == billing.bill(@contract, @links, @disputes, period).price()
+  billing.bill(@contract, @links, upheld, period).price() == corrected
 }
 
 // A price depends only on which of the disputes that touch the period are upheld.
@@ -354,7 +359,7 @@ pub proof fn Case.other_prices_are_unchanged(self, periods: [Period]) {
   claim @changes_no_price_outside(periods)
 
   prove every other: Period {
-    if not periods.any(period => period.overlaps(other)) { @is_won_by([], other) }
+    if not periods.any(period => period.overlaps(other)) { @costs_the_same_with([], other) }
   } by {
     billing.same_totals(@contract, @links, [], @disputes, @disputes, other)
   }
