@@ -1179,3 +1179,13 @@ test "a dispute that only takes a price away isn't one to press too" with scenar
     expect not result.stdout.contains("Press these too")
   })
 }
+
+test "the report says which direction has no samples to rank" with scenarios {
+  (direction, ending) =
+    each<(Str?, Str)>(("in", " (inbound)."), ("out", " (outbound)."), (none, "."))
+  march = directed_json("march", direction, "00:00", "00:05").replace("03-01T00:05", "04-01T00:00")
+  with_tool(() => {
+    expect rows_of(run_march(by_percentile, [march], steady_out_csv()), "No", 1)
+      == ["corrected price: there are no samples to rank{ending}"]
+  })
+}
