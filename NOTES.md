@@ -5,6 +5,8 @@
 - **Do one link's own rows count as stamped apart?** For now they do, if several links are billed. A
   slot counts when the earliest and the latest of all their rows in it are over 150 seconds apart, even
   if both are one link's.
+- **Should a reason name a direction under `higher_sample` too?** For now it doesn't, even if all the gaps
+  are in one direction. Only `higher_percentile` gives each direction a rate of its own.
 
 ## Rules that must always hold
 

@@ -110,7 +110,7 @@ The bill is then for one direction in one slot.
 
 | Term | What's billed |
 |-|-|
-| `higher_percentile` | Each direction is ranked by itself, with its own gaps, stand-ins, excused slots and discards, and the higher rate is billed. If either has no rate, the month has no price, and the reason is the first such direction's, `in` before `out` |
+| `higher_percentile` | Each direction is ranked by itself, with its own gaps, stand-ins, excused slots and discards, and the higher rate is billed. If either has no rate, the month has no price, and the reason is the first such direction's, `in` before `out`. If just one has none, the report's reason ends with "(inbound)" or "(outbound)" |
 | `higher_sample` | Each slot counts as the higher of its two totals, and those are ranked. A slot that's excused in one direction counts as whatever the other has, even a gap, so it's only excused if both are. Otherwise a gap in either makes it a gap |
 
 A tie goes to `in`. Under `higher_sample`, the earliest slot with the billed rate is chosen first.

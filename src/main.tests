@@ -484,9 +484,9 @@ test "a direction with no samples leaves the month without a price" with scenari
     for bill in ["original", "corrected"] {
       expect rows_of(percentiles, bill, 1) == ["in 8922 0 6 1 00:05 80.000000", "out 8928 0"]
       expect rows_of(higher, bill, 1) == ["- 8928 0"]
-      for result in [percentiles, higher] {
-        expect result.stdout.contains("No {bill} price: there are no samples to rank.\n")
-      }
+      note = "No {bill} price: there are no samples to rank"
+      expect percentiles.stdout.contains("{note} (outbound).\n")
+      expect higher.stdout.contains("{note}.\n")
     }
   })
 }

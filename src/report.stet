@@ -164,11 +164,15 @@ fn notes(result: MonthResult) -> Text {
 
 fn why_unpriced(bill: Bill) -> Text? {
   :unpriced(why) = bill.outcome else return none
-  if why is :no_samples and bill.coverage.measured > 0 {
-    return "every sample is discarded, and only idle time is left"
+  is_idle = why is :no_samples and bill.coverage.measured > 0
+  reason = if is_idle {
+    "every sample is discarded, and only idle time is left"
+  } else {
+    why.reason
   }
 
-  why.reason
+  unrated = bill.rankings.filter(ranking => ranking.rank is :unrated(_))
+  if unrated is [only] { "{reason} ({only.direction.name})" } else { reason }
 }
 
 fn finding_table(findings: [Finding], has_directions: Bool) -> Text {
