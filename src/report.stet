@@ -154,7 +154,7 @@ fn notes(result: MonthResult) -> Text {
   }
 
   if result.slots_apart > 0 {
-    slots = result.slots_apart.with_noun("slot", "slots")
+    slots = if result.slots_apart == 1 { "1 slot" } else { "{result.slots_apart} slots" }
     lines.add("Pooled samples are stamped over {max_seconds_apart} seconds apart in {slots}. ")
     lines.add("Check the links' clocks.\n")
   }

@@ -51,6 +51,13 @@ sed 's/"gap_rule"/"excuse_rule": "idle", &/' case.json > idle.json
 test "$(grep -c '^corrected .* 576  *8928  *446 ' report.txt)" = 7
 grep -qx 'Total credit: 10800.00' report.txt
 
+# Link 1's rates are negative on its excused days, and links 2 and 3 are stamped three minutes apart.
+sed -e '/^1,.*-0[12]T/s/Z,/Z,-/' -e '/^2,/s/Z/+00:01/' -e '/^3,/s/Z/-00:02/' samples.csv > faulty.csv
+"$PROGRAM" case.json faulty.csv > report.txt
+test "$(grep -c '^original  *576 .* 2000.00$' report.txt)" = 12
+test "$(grep -c '^Pooled samples .* apart in 8928 slots' report.txt)" = 7
+grep -qx 'Total credit: 0.00' report.txt
+
 # With those as the inbound rates, link 1 also sends 300 Mbps more than the rest, which limits the credit.
 awk -F, 'NR == 1 { print "link,time,in_bps,out_bps"; next }
   { printf "%s,%d\n", $0, 1e8 - int(rand() * 40000) + ($1 == 1 ? 3e8 : 0) }' samples.csv > two_way.csv
