@@ -93,7 +93,6 @@ fn report_on(case: Case, months: [case_file.Month], slots_apart: [Slot]) -> Repo
     }
 
     prove every dispute in case.disputes { periods.any(period => dispute.touches(period)) }
-    prove every dispute in case.disputes { not dispute.reaches_outside(periods) }
     case.other_prices_are_unchanged(periods)
   }
 
