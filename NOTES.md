@@ -37,7 +37,7 @@
 
 ## Other rules that a user would notice
 
-- A sample or a counter reading belongs to the slot that starts nearest to its time.
+- A recovered sample or a counter reading, like a row, belongs to the slot that starts nearest to it.
 - A repeated sample counts once. A recovered sample that's negative, or that another contradicts, is
   refused.
 - A refusal for an unusable slot names the start of the slot, and not the row's own stamp. It's the

@@ -292,15 +292,15 @@ return, and rely on the claims of Stet's standard library. `stet prove --list-cl
 
 **Checked on every call:** the indexes and arithmetic that aren't proved safe.
 
-**Only tested, against a plain model on generated cases:** the count of overwritten samples, the
-count of slots whose rows are stamped apart, and which counter readings give a sample or contradict each other. A model also checks the bills, credits,
-findings and disputes that reach outside, under each `directions` term and without one, and under both
-excuse rules, in case a claim misstates its rule. That swapping the directions changes no verdict is only
-tested too, on the same cases.
+**Only tested, against a plain model on generated cases:** the count of overwritten samples, the count
+of slots whose rows are stamped apart, that the command weighs each unusable slot against the listed
+months and disputes, which one a refusal names, and which counter readings give a sample or contradict
+each other. A model also checks the bills, credits, findings and disputes that reach outside, under each
+`directions` term and without one, and under both excuse rules, in case a claim misstates its rule. That
+swapping the directions changes no verdict is only tested too, on the same cases.
 
 **Only tested, by examples:** reading the files (including that each row and recovered sample is put in
 its nearest slot and its own direction, which links are refused, that a file cut inside a line is
-refused, and the defaults), that a shift or a
-recovery with usable times is accepted, where a month starts and ends, which of several equivalent
-disputes is kept, that the command gives each month its own period and invoice, the report's text, and
-the exit codes.
+refused, and the defaults), that a shift or a recovery with usable times is accepted, where a month
+starts and ends, which of several equivalent disputes is kept, that the command gives each month its own
+period and invoice, the report's text, and the exit codes.
