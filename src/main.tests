@@ -1189,3 +1189,144 @@ test "the report says which direction has no samples to rank" with scenarios {
       == ["corrected price: there are no samples to rank{ending}"]
   })
 }
+
+test "an unusable slot is weighed against every listed month, in any order" with scenarios {
+  samples = eight_csv() + "a,2026-04-01T00:00:00Z,20000000\na,2026-04-01T00:05:00Z,-5000000\n"
+  reset = dispute_json("reset", "04-01T00:05", "04-01T00:10", `"excuse"`)
+  months = each(
+    `[{"month": "2026-03"}, {"month": "2026-04"}]`,
+    `[{"month": "2026-04"}, {"month": "2026-03"}]`,
+  )
+  with_tool(() => {
+    expect rows_of(run_march(none, [], samples), "corrected")
+      == ["8920 0 8 2 00:20 70.000000 70.00"]
+    expect run_march(none, [], samples, months: months)
+      == unusable("a negative rate", "04-01T00:05")
+
+    excused = run_march(none, [reset], samples, months: months)
+    expect rows_of(excused, "original").sorted()
+      == ["8639 0 1 0 2026-04-01T00:00 20.000000 20.00", "8920 0 8 2 00:20 70.000000 70.00"]
+    expect rows_of(excused, "corrected").sorted()
+      == ["8638 1 1 0 2026-04-01T00:00 20.000000 20.00", "8920 0 8 2 00:20 70.000000 70.00"]
+  })
+}
+
+test "the time zone decides whether an unusable slot is in a listed month" with scenarios {
+  samples = eight_csv() + "a,2026-02-28T23:30:00Z,-5000000\n"
+  in_amsterdam = `[{"month": "2026-03"}], "time_zone": "Europe/Amsterdam"`
+  with_tool(() => {
+    expect rows_of(run_march(none, [], samples), "corrected")
+      == ["8920 0 8 2 00:20 70.000000 70.00"]
+    expect run_march(none, [], samples, months: in_amsterdam)
+      == unusable("a negative rate", "02-28T23:30")
+  })
+}
+
+test "a refusal names the earliest slot of the first link and direction with one" with scenarios {
+  var samples = copy two_way_header
+  for slot in 0..8 {
+    a_in = if slot == 1 { -1 } else { 10 }
+    b_in = if slot is 4 | 6 { -1 } else { 10 }
+    b_out = if slot == 2 { -1 } else { 10 }
+    samples.add("a,{march_time(slot)},{a_in}000000,10000000\n")
+    samples.add("b,{march_time(slot)},{b_in}000000,{b_out}000000\n")
+  }
+
+  with_tool(() => {
+    expect run_march(by_sample, [], samples, links: `["b", "a"]`)
+      == unusable("a negative inbound rate", "03-01T00:20", "b")
+    expect run_march(by_sample, [], samples, links: `["a", "b"]`)
+      == unusable("a negative inbound rate", "03-01T00:05", "a")
+  })
+}
+
+test "a negative rate can be recovered from counters" with scenarios {
+  samples = eight_csv().replace(",90000000", ",-90000000")
+  first = `{"time": "2026-03-01T00:10:00Z", "octets": 0}`
+  second = `{"time": "2026-03-01T00:15:00Z", "octets": 937500000}`
+  reset =
+    directed_json("reset", none, "00:10", "00:15", "\{\"recover_counters\": [{first}, {second}]}")
+  with_tool(() => {
+    result = run_march(none, [reset], samples)
+    expect rows_of(result, "original") == ["8921 0 7 1 00:20 70.000000 70.00"]
+    expect rows_of(result, "corrected") == ["8920 0 8 2 00:35 60.000000 60.00"]
+    expect rows_of(result, "reset") == ["00:10 00:15 decisive 60.00 70.00"]
+    expect summary_of(result) == "Total credit: 10.00\n"
+  })
+}
+
+test "a month's notes come in order, and only the count of samples has a comma" with scenarios {
+  var samples = "link,time,bps\n"
+  for slot in 0..2880 {
+    samples.add("a,{march_moment(slot * 300 - 2)},10000000\n")
+    samples.add("b,{march_moment(slot * 300 + 149)},5000000\n")
+  }
+
+  clock = dispute_json("clock", "03-01T00:00", "03-06T00:00", `{"shift_minutes": 7200}`)
+  months = `[{"month": "2026-03", "invoiced": 20}]`
+  with_tool(() => {
+    result = run_march(none, [clock], samples, links: `["a", "b"]`, months: months)
+    lines = result.stdout.split_text("\n\n").list()[1].lines()
+    expect lines[1].ends_with("  15.00") and lines[2].ends_with("  15.00")
+    expect lines[3..] == [
+      "The credit is against the invoice's 20.00, which the samples don't reproduce.",
+      "Shifts overwrote 1,440 recorded samples. Check their periods and offsets.",
+      "Pooled samples are stamped over 150 seconds apart in 2880 slots. Check the links' clocks.",
+    ]
+    expect summary_of(result) == "Total credit: 5.00\n"
+  })
+}
+
+test "one link's own rows count as stamped apart, but only in a pool" with scenarios {
+  samples = eight_csv()
+    + "a,{march_moment(-100)},10000000\na,{march_moment(100)},10000000\n"
+    + march_rows("b", [5; 8])
+  with_tool(() => {
+    expect run_march(none, [], samples, links: `["a", "b"]`).stdout
+      .ends_with("  75.00\n{clock_note("1 slot")}\nTotal credit: 0.00\n")
+    expect run_march(none, [], samples).stdout.ends_with("  70.00\n\nTotal credit: 0.00\n")
+  })
+}
+
+test "the three lists of disputes come in order, just before the total" with scenarios {
+  march = march_rows("a", [10, 20, 30, 40])
+  samples = "link,time,bps\n" + march + march.replace("2026-03", "2026-04")
+  recovery = `{"recover_samples": [{"time": "2026-03-01T00:00:00Z", "bps": 10000000}]}`
+  disputes = [
+    dispute_json("spike", "04-01T00:15", "04-01T00:20", `"excuse"`),
+    dispute_json("same", "04-01T00:15", "04-01T00:20", `"excuse"`),
+    dispute_json("outage", "03-01T00:10", "04-01T00:05", `"excuse"`),
+    dispute_json("typo", "06-01T00:00", "06-01T01:00", `"excuse"`),
+    dispute_json("early", "02-28T23:00", "03-01T00:05", recovery),
+  ]
+  expected = """
+    Press these too, as a dispute that mattered in one month affects another:
+    spike
+
+    Disputes that touch none of these months:
+    typo
+
+    Disputes that also reach outside these months, where the total doesn't count them:
+    early
+
+    Total credit: 10.00
+
+    """
+  with_tool(() => {
+    result =
+      run_march(none, disputes, samples, months: `[{"month": "2026-03"}, {"month": "2026-04"}]`)
+    expect rows_of(result, "2026-03:") == ["credit 10.00"]
+    expect rows_of(result, "2026-04:") == ["credit 0.00"]
+    expect summary_of(result) == expected
+  })
+}
+
+test "an unusable slot is refused before a dispute over a link that isn't billed" with scenarios {
+  stray = directed_json("x", none, "00:00", "00:05").replace(`["a"]`, `["q"]`)
+  with_tool(() => {
+    expect run_march(none, [stray], eight_csv().replace(",90000000", ",-90000000"))
+      == unusable("a negative rate", "03-01T00:10")
+    expect run_march(none, [stray], eight_csv())
+      == refused(`in the case: dispute "x" names a link that the contract doesn't bill`)
+  })
+}
