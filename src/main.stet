@@ -110,7 +110,7 @@ fn read_samples(file: cli.File) -> Text {
   bytes.into_text() else fail BadInput { message: "{io.error(file.path(), :not_utf8)}" }
 }
 
-fn main() -> u8 {
+internal fn main() -> u8 {
   options = cli.read<Options>("rebill") catch e { return cli.report(e) }
   rebilled = reopen_months(options) catch e {
     return io.report(exit_bad_input, "rebill: {system.unquoted_line(e.message)}")

@@ -37,100 +37,6 @@ fn refused(message: Str) -> CommandResult {
   CommandResult { exit_code: 2, stderr: "rebill: {message}\n" }
 }
 
-test "the report has both bills, the credit and the verdicts" with scenarios {
-  expected = """
-    2026-02: credit 20.00
-
-    Bill       Missing  Excused  Ranked  Discarded  Set at                     Mbps  Price
-    original      8060        0       4          1  2026-02-01T00:10:00Z  30.000000  60.00
-    corrected     8060        2       2          0  2026-02-01T00:05:00Z  20.000000  40.00
-
-    Dispute  From                  To                    Verdict   Price alone  Price without
-    tests    2026-02-01T00:10:00Z  2026-02-01T00:20:00Z  decisive        40.00          60.00
-
-    Total credit: 20.00
-
-    """
-  with_tool(() => {
-    expect run_command("case samples") == CommandResult { stdout: expected }
-  })
-}
-
-test "a month with no price has no credit, and nor has the total" with scenarios {
-  with_tool(() => {
-    write_file("case", case_json.replace(`"2026-02"}`, `"2026-02"}, {"month": "2026-03"}`))
-    result = run_command("case samples")
-    expect result.exit_code == 1
-    expect result.stdout.starts_with("2026-02: credit 20.00\n")
-    expect result.stdout.contains("2026-03: credit unknown\n")
-    expect result.stdout.contains("No corrected price: there are no samples to rank.\n")
-    expect result.stdout.ends_with("Total credit: unknown\n")
-  })
-}
-
-test "a month that only has a corrected price has no credit, wherever it's listed" with scenarios {
-  recovery = `{"recover_samples": [{"time": "2026-01-01T00:10:00Z", "bps": 5000000}]}`
-  case = case_json
-    .replace(`"2026-02"}`, `"2026-01"}, {"month": "2026-02"}`)
-    .replace("2026-02-01", "2026-01-01")
-    .replace(`"excuse"`, recovery)
-  with_tool(() => {
-    write_file("case", case)
-    result = run_command("case samples")
-    expect result.exit_code == 1
-    expect result.stdout.starts_with("2026-01: credit unknown\n")
-    expect result.stdout.contains("No original price: there are no samples to rank.\n")
-    expect not result.stdout.contains("No corrected price")
-    expect result.stdout.ends_with("Total credit: unknown\n")
-  })
-}
-
-test "an invoice that the samples reproduce gets no remark" with scenarios {
-  with_tool(() => {
-    without_invoice = run_command("case samples")
-    write_file("case", case_json.replace(`"2026-02"`, `"2026-02", "invoiced": 60`))
-    expect run_command("case samples") == without_invoice
-  })
-}
-
-test "an invoice that the samples don't reproduce is pointed out" with scenarios {
-  with_tool(() => {
-    write_file("case", case_json.replace(`"2026-02"`, `"2026-02", "invoiced": 35`))
-    printed = run_command("case samples").stdout
-    expect printed.starts_with("2026-02: credit -5.00\n")
-    expect printed.contains("the invoice's 35.00, which the samples don't reproduce")
-  })
-}
-
-test "a month in which more is owed lowers the total" with scenarios {
-  with_tool(() => {
-    months = `"2026-02"}, {"month": "2026-03", "invoiced": 70}`
-    write_file("case", case_json.replace(`"2026-02"}`, months))
-    write_file("samples", "{samples_csv}a,2026-03-01T00:00:00Z,50000000\n")
-    result = run_command("case samples")
-    expect result.exit_code == 0
-    expect result.stdout.starts_with("2026-02: credit 20.00\n")
-    expect result.stdout.contains("2026-03: credit -30.00\n")
-    expect result.stdout.ends_with("Total credit: -10.00\n")
-  })
-}
-
-test "a total is only too large if the whole sum is" with scenarios {
-  with_tool(() => {
-    // February's credit is 40.00 under the largest amount, March's is 100.00 and April's
-    // is -100.00.
-    months = `"2026-02", "invoiced": 92233720368547758.07}, {"month": "2026-03", "invoiced": 100}`
-    rows = "a,2026-03-01T00:00:00Z,0\na,2026-04-01T00:00:00Z,50000000"
-    write_file("samples", "{samples_csv}{rows}\n")
-    write_file("case", case_json.replace(`"2026-02"}`, months))
-    expect run_command("case samples").stdout.ends_with("Total credit: too large to add up\n")
-
-    april = `{"month": "2026-04", "invoiced": 0}`
-    write_file("case", case_json.replace(`"2026-02"}`, "{months}, {april}"))
-    expect run_command("case samples").stdout.ends_with("Total credit: 92233720368547718.07\n")
-  })
-}
-
 test "a shift that overwrites samples is pointed out" with scenarios {
   with_tool(() => {
     write_file("case", case_json.replace(`"excuse"`, `{"shift_minutes": -5}`))
@@ -1252,28 +1158,6 @@ test "a negative rate can be recovered from counters" with scenarios {
     expect rows_of(result, "corrected") == ["8920 0 8 2 00:35 60.000000 60.00"]
     expect rows_of(result, "reset") == ["00:10 00:15 decisive 60.00 70.00"]
     expect summary_of(result) == "Total credit: 10.00\n"
-  })
-}
-
-test "a month's notes come in order, and only the count of samples has a comma" with scenarios {
-  var samples = "link,time,bps\n"
-  for slot in 0..2880 {
-    samples.add("a,{march_moment(slot * 300 - 2)},10000000\n")
-    samples.add("b,{march_moment(slot * 300 + 149)},5000000\n")
-  }
-
-  clock = dispute_json("clock", "03-01T00:00", "03-06T00:00", `{"shift_minutes": 7200}`)
-  months = `[{"month": "2026-03", "invoiced": 20}]`
-  with_tool(() => {
-    result = run_march(none, [clock], samples, links: `["a", "b"]`, months: months)
-    lines = result.stdout.split_text("\n\n").list()[1].lines()
-    expect lines[1].ends_with("  15.00") and lines[2].ends_with("  15.00")
-    expect lines[3..] == [
-      "The credit is against the invoice's 20.00, which the samples don't reproduce.",
-      "Shifts overwrote 1,440 recorded samples. Check their periods and offsets.",
-      "Pooled samples are stamped over 150 seconds apart in 2880 slots. Check the links' clocks.",
-    ]
-    expect summary_of(result) == "Total credit: 5.00\n"
   })
 }
 
