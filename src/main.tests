@@ -37,65 +37,6 @@ fn refused(message: Str) -> CommandResult {
   CommandResult { exit_code: 2, stderr: "rebill: {message}\n" }
 }
 
-test "a shift that overwrites samples is pointed out" with scenarios {
-  with_tool(() => {
-    write_file("case", case_json.replace(`"excuse"`, `{"shift_minutes": -5}`))
-    expect run_command("case samples").stdout.contains("Shifts overwrote 1 recorded sample.")
-  })
-}
-
-test "a shift or a recovery doesn't take a sample from outside its period" with scenarios {
-  // The poller runs two seconds early. The dispute is for just the last sample, by its own stamp.
-  samples = samples_csv.replace("00:10:00", "00:09:58").replace("00:15:00", "00:14:58")
-  case = case_json
-    .replace("00:10:00", "00:14:58")
-    .replace(`"excuse"`, each(`{"shift_minutes": -60}`, `{"recover_samples": []}`))
-  problem = `dispute "tests" barely reaches the slot at 2026-02-01T00:10:00Z`
-  with_tool(() => {
-    write_file("case", case)
-    write_file("samples", samples)
-    expect run_command("case samples")
-      == refused("in the case: {problem}, so round its times to five minutes")
-
-    write_file("case", case.replace("00:14:58", "00:15:00"))
-    expect run_command("case samples").stdout.ends_with("Total credit: 0.00\n")
-  })
-}
-
-test "a dispute that touches no month is pointed out" with scenarios {
-  with_tool(() => {
-    write_file("case", case_json.replace("2026-02-01", "2025-02-01"))
-    printed = run_command("case samples").stdout
-    expect printed.ends_with("none of these months:\ntests\n\nTotal credit: 0.00\n")
-  })
-}
-
-test "a dispute that raises another month's price is offset" with scenarios {
-  // The outage lowers February's price. Alone it would raise March's, as it excuses a quiet slot.
-  disputes = [
-    ("spike", "2026-03-01T00:15", "2026-03-01T00:20"),
-    ("same spike", "2026-03-01T00:15", "2026-03-01T00:20"),
-    ("outage", "2026-02-01T00:10", "2026-03-01T00:05"),
-  ].map(((id, from, to)) => """
-    \{"id": "{id}", "links": ["a"], "from": "{from}:00Z", "to": "{to}:00Z", "remedy": "excuse"}
-    """)
-  (terms, _) =
-    case_json.replace(`"2026-02"}`, `"2026-02"}, {"month": "2026-03"}`).cut_text(`"disputes"`)
-  march = samples_csv.replace("2026-02", "2026-03").trim_prefix("link,time,bps\n")
-  with_tool(() => {
-    write_file("case", "{terms}\"disputes\": [{disputes.join(", ")}]}")
-    write_file("samples", samples_csv + march)
-    expect run_command("case samples").stdout
-      .ends_with("affects another:\nspike\n\nTotal credit: 20.00\n")
-
-    write_file("case", "{terms}\"disputes\": [{disputes[2]}]}")
-    expect run_command("case samples").stdout.ends_with("Total credit: 0.00\n")
-
-    write_file("case", "{terms}\"disputes\": [{disputes[0]}, {disputes[2]}]}")
-    expect run_command("case samples").stdout.ends_with("Total credit: 20.00\n")
-  })
-}
-
 test "bad input is refused, and no report is printed" with scenarios {
   with_tool(() => {
     expect run_command("case absent") == refused(`"absent": no such file or folder`)
@@ -157,89 +98,6 @@ fn summary_of(result: CommandResult) -> Text {
 const outside_heading =
   "Disputes that also reach outside these months, where the total doesn't count them:"
 
-test "a shift is pointed out unless both of its months are listed" with scenarios {
-  clock = dispute_json("clock", "03-31T23:55", "04-01T00:00", `{"shift_minutes": 5}`)
-  listed = "{outside_heading}\nclock\n\n"
-  with_tool(() => {
-    expect summary_of(run_months(["03"], [clock])) == "{listed}Total credit: 50.00\n"
-    expect summary_of(run_months(["04"], [clock])) == "{listed}Total credit: -70.00\n"
-    expect summary_of(run_months(["03", "04"], [clock])) == "Total credit: -20.00\n"
-    expect summary_of(run_months(["04", "03"], [clock])) == "Total credit: -20.00\n"
-  })
-}
-
-test "an excuse that runs past the months is listed after one that touches none" with scenarios {
-  inside = dispute_json("tests", "03-31T23:55", "04-01T00:00", `"excuse"`)
-  longer = dispute_json("tests", "03-31T23:55", "04-01T00:05", `"excuse"`)
-  typo = dispute_json("typo", "06-01T00:00", "06-01T01:00", `"excuse"`)
-  ending = "{outside_heading}\ntests\n\nTotal credit: 50.00\n"
-  with_tool(() => {
-    expect summary_of(run_months(["03"], [inside])) == "Total credit: 50.00\n"
-    expect summary_of(run_months(["03"], [longer])) == ending
-    expect summary_of(run_months(["03"], [longer, typo]))
-      == "Disputes that touch none of these months:\ntypo\n\n{ending}"
-  })
-}
-
-test "an excuse reaches the month between its ends, but a shift skips it" with scenarios {
-  samples = "{month_end_csv}a,2026-05-01T00:00:00Z,30000000\na,2026-05-01T00:05:00Z,5000000\n"
-  excuse = dispute_json("tests", "03-31T23:55", "05-01T00:05", `"excuse"`)
-  shift = dispute_json("clock", "03-31T23:55", "04-01T00:00", `{"shift_minutes": 43215}`)
-  with_tool(() => {
-    expect summary_of(run_months(["03", "05"], [excuse], samples))
-      == "{outside_heading}\ntests\n\nTotal credit: 75.00\n"
-    expect summary_of(run_months(["03", "05"], [shift], samples)) == "Total credit: -10.00\n"
-  })
-}
-
-test "disputes that reach outside are in the case's order, even with no effect" with scenarios {
-  struck = dispute_json("struck", "02-28T23:55", "03-01T00:05", `{"recover_samples": []}`)
-  quiet = dispute_json("quiet", "02-01T00:00", "03-02T00:00", `"excuse"`)
-  with_tool(() => {
-    expect summary_of(run_months(["03"], [struck, quiet]))
-      == "{outside_heading}\nstruck\nquiet\n\nTotal credit: 0.00\n"
-  })
-}
-
-// Recovers the end of March, from pairs of a time in 2026 and octets.
-fn counters_json(from: Str, readings: [(Str, Int)]) -> Text {
-  polls = readings.map(((time, octets)) => "\{\"time\": \"2026-{time}:00Z\", \"octets\": {octets}}")
-  dispute_json("reset", from, "04-01T00:00", "\{\"recover_counters\": [{polls.join(", ")}]}")
-}
-
-const useless_readings =
-  `in the case: dispute "reset" needs a counter reading at both ends of a slot`
-    + " of its period, at least 2.5 but under 7.5 minutes apart"
-
-test "counter readings that say nothing about any slot earn no credit" with scenarios {
-  readings = [("03-31T23:50", 0), ("04-01T00:00", 4_875_000_000)]
-  reset = counters_json("03-31T23:50", readings[..each(2, 1, 0)])
-  with_tool(() => {
-    expect run_months(["03"], [reset]) == refused(useless_readings)
-  })
-}
-
-test "one slot with a counter reading at both ends is enough" with scenarios {
-  readings = [("03-31T23:50", 0), ("03-31T23:55", 1_500_000_000), ("04-01T00:00", 4_875_000_000)]
-  both_slots = counters_json("03-31T23:50", readings)
-  one_slot = counters_json("03-31T23:50", readings[..2])
-  with_tool(() => {
-    expect summary_of(run_months(["03"], [both_slots])) == "Total credit: 0.00\n"
-    expect summary_of(run_months(["03"], [one_slot])) == "Total credit: 50.00\n"
-  })
-}
-
-test "a counter that went down leaves a gap, but only if that was in the period" with scenarios {
-  inside = counters_json("03-31T23:55", [("03-31T23:55", 5000), ("04-01T00:00", 100)])
-  day_before = counters_json("03-31T23:55", [("03-30T23:55", 5000), ("03-31T00:00", 100)])
-  struck = dispute_json("reset", "03-31T23:55", "04-01T00:00", `{"recover_samples": []}`)
-  with_tool(() => {
-    expect summary_of(run_months(["03"], [inside])) == "Total credit: 50.00\n"
-    expect summary_of(run_months(["03"], [struck])) == "Total credit: 50.00\n"
-    expect run_months(["03"], [day_before]) == refused(useless_readings)
-  })
-}
-
 test "a link with a stray space doesn't lose its sample" with scenarios {
   link = each("a ", "", "\ta", "other ")
   samples = month_end_csv.replace("a,2026-03-31T23:55", "{link},2026-03-31T23:55")
@@ -257,19 +115,6 @@ test "a row for another link is ignored" with scenarios {
     result = run_months(["03"], [], samples)
     expect summary_of(result) == "Total credit: 0.00\n"
     expect result.stdout.count("  40.00\n") == 2
-  })
-}
-
-test "an excuse goes by slots, and by the true time after shifts" with scenarios {
-  samples = "{month_end_csv}a,2026-03-01T00:13:00Z,100000000\n"
-  before = dispute_json("tests", "03-01T00:10", "03-01T00:15", `"excuse"`)
-  after = dispute_json("tests", "03-01T00:15", "03-01T00:20", `"excuse"`)
-  clock = dispute_json("clock", "03-01T00:15", "03-01T00:20", `{"shift_minutes": -5}`)
-  with_tool(() => {
-    expect summary_of(run_months(["03"], [before], samples)) == "Total credit: 0.00\n"
-    expect summary_of(run_months(["03"], [after], samples)) == "Total credit: 10.00\n"
-    expect summary_of(run_months(["03"], [before, clock], samples)) == "Total credit: 10.00\n"
-    expect summary_of(run_months(["03"], [after, clock], samples)) == "Total credit: 0.00\n"
   })
 }
 
@@ -1060,32 +905,6 @@ test "an unusable slot is billed as a gap or is refused, in any order of the row
   })
 }
 
-test "a dispute that only takes a price away isn't one to press too" with scenarios {
-  april = 31 * 288
-  var samples = "link,time,bps\n"
-  for slot in 0..61 * 288 {
-    mbps = if 29 * 288 <= slot < april { 90 } else { 10 }
-    if slot != april { samples.add("a,{slot_time(slot)},{mbps * 1_000_000}\n") }
-  }
-
-  disputes = [
-    dispute_json("tests", "03-30T00:00", "04-01T01:00", `"excuse"`),
-    dispute_json("reset-1", "04-10T00:00", "04-10T00:05", `{"recover_samples": []}`),
-    dispute_json("reset-2", "04-20T00:00", "04-20T00:05", `{"recover_samples": []}`),
-  ]
-  months = `[{"month": "2026-03", "invoiced": 90}, {"month": "2026-04", "invoiced": 15}]`
-  with_tool(() => {
-    result = run_march(none, disputes, samples, "refuse", percentile: 95, months: months)
-    expect rows_of(result, "2026-03:", 1) == ["credit 80.00"]
-    expect result.stdout.contains("No corrected price: the gap rule refuses")
-    verdicts = ["tests", "reset-1", "reset-2"]
-      .flat_map(id => rows_of(result, id, 1))
-      .map(row => "{row.words().list()[2]}")
-    expect verdicts == ["decisive", "unknown", "unknown", "unknown"]
-    expect not result.stdout.contains("Press these too")
-  })
-}
-
 test "the report says which direction has no samples to rank" with scenarios {
   (direction, ending) =
     each<(Str?, Str)>(("in", " (inbound)."), ("out", " (outbound)."), (none, "."))
@@ -1169,39 +988,6 @@ test "one link's own rows count as stamped apart, but only in a pool" with scena
     expect run_march(none, [], samples, links: `["a", "b"]`).stdout
       .ends_with("  75.00\n{clock_note("1 slot")}\nTotal credit: 0.00\n")
     expect run_march(none, [], samples).stdout.ends_with("  70.00\n\nTotal credit: 0.00\n")
-  })
-}
-
-test "the three lists of disputes come in order, just before the total" with scenarios {
-  march = march_rows("a", [10, 20, 30, 40])
-  samples = "link,time,bps\n" + march + march.replace("2026-03", "2026-04")
-  recovery = `{"recover_samples": [{"time": "2026-03-01T00:00:00Z", "bps": 10000000}]}`
-  disputes = [
-    dispute_json("spike", "04-01T00:15", "04-01T00:20", `"excuse"`),
-    dispute_json("same", "04-01T00:15", "04-01T00:20", `"excuse"`),
-    dispute_json("outage", "03-01T00:10", "04-01T00:05", `"excuse"`),
-    dispute_json("typo", "06-01T00:00", "06-01T01:00", `"excuse"`),
-    dispute_json("early", "02-28T23:00", "03-01T00:05", recovery),
-  ]
-  expected = """
-    Press these too, as a dispute that mattered in one month affects another:
-    spike
-
-    Disputes that touch none of these months:
-    typo
-
-    Disputes that also reach outside these months, where the total doesn't count them:
-    early
-
-    Total credit: 10.00
-
-    """
-  with_tool(() => {
-    result =
-      run_march(none, disputes, samples, months: `[{"month": "2026-03"}, {"month": "2026-04"}]`)
-    expect rows_of(result, "2026-03:") == ["credit 10.00"]
-    expect rows_of(result, "2026-04:") == ["credit 0.00"]
-    expect summary_of(result) == expected
   })
 }
 

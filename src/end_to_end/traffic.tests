@@ -9,3 +9,9 @@ pub const february = Case {
 }
 
 pub const february_rows = rows("a", [10, 20, 30, 40], from: at("02-01T00:00"))
+
+// A month costs as much as its highest sample, which here is 90.00 for March and 20.00 for April.
+pub const month_end = Case { percentile: 100 }
+
+pub const month_end_rows =
+  rows("a", [10, 40, 90], from: at("03-31T23:45")) + rows("a", [20], from: at("04-01T00:05"))
