@@ -95,9 +95,6 @@ fn summary_of(result: CommandResult) -> Text {
   blocks[last_table + 1..].join("\n\n")
 }
 
-const outside_heading =
-  "Disputes that also reach outside these months, where the total doesn't count them:"
-
 test "a link with a stray space doesn't lose its sample" with scenarios {
   link = each("a ", "", "\ta", "other ")
   samples = month_end_csv.replace("a,2026-03-31T23:55", "{link},2026-03-31T23:55")
@@ -148,8 +145,6 @@ fn directed_json(id: Str, direction: Str?, from: Str, to: Str, remedy: Str = `"e
   dispute.replace(`"remedy"`, "\"direction\": \"{named}\", \"remedy\"")
 }
 
-fn tests_json(direction: Str?) -> Text { directed_json("tests", direction, "00:00", "00:10") }
-
 // Reopens March 2026 unless other months are given, at 1.00 for each Mbps.
 fn run_march(
   term: Str?,
@@ -192,96 +187,7 @@ fn rows_of(result: CommandResult, first: Str, exit_code: Int = 0) -> List<Text> 
 const by_percentile = "higher_percentile"
 const by_sample = "higher_sample"
 
-test "the higher percentile has a row for each direction, and a price in one" with scenarios {
-  expected = """
-    2026-03: credit 20.00
-
-    Bill       Direction  Missing  Excused  Ranked  Discarded  Set at                     Mbps  Price
-    original   in            8922        0       6          1  2026-03-01T00:05:00Z  80.000000  80.00
-    original   out           8922        0       6          1  2026-03-01T00:15:00Z  60.000000
-    corrected  in            8922        2       4          1  2026-03-01T00:10:00Z  30.000000
-    corrected  out           8922        0       6          1  2026-03-01T00:15:00Z  60.000000  60.00
-
-    Dispute  Direction  From                  To                    Verdict   Price alone  Price without
-    tests    in         2026-03-01T00:00:00Z  2026-03-01T00:10:00Z  decisive        60.00          80.00
-
-    Total credit: 20.00
-
-    """
-  with_tool(() => {
-    expect run_march(by_percentile, [tests_json("in")]) == CommandResult { stdout: expected }
-  })
-}
-
-test "the higher sample has one row, and excuses a slot only if both directions do" with scenarios {
-  with_tool(() => {
-    one = run_march(by_sample, [tests_json("in")])
-    expect rows_of(one, "original") == ["out 8922 0 6 1 00:10 85.000000 85.00"]
-    expect rows_of(one, "corrected") == ["out 8922 0 6 1 00:15 60.000000 60.00"]
-    expect summary_of(one) == "Total credit: 25.00\n"
-
-    both = run_march(by_sample, [tests_json(none)])
-    expect rows_of(both, "corrected") == ["out 8922 2 4 1 00:15 60.000000 60.00"]
-    expect rows_of(both, "tests") == ["both 00:00 00:10 decisive 60.00 85.00"]
-    expect summary_of(both) == "Total credit: 25.00\n"
-  })
-}
-
-test "a direction with no samples leaves the month without a price" with scenarios {
-  samples = two_way_header + rewritten_rows((start, inbound, _) => "{start},{inbound},")
-  with_tool(() => {
-    percentiles = run_march(by_percentile, [], samples)
-    higher = run_march(by_sample, [], samples)
-    for bill in ["original", "corrected"] {
-      expect rows_of(percentiles, bill, 1) == ["in 8922 0 6 1 00:05 80.000000", "out 8928 0"]
-      expect rows_of(higher, bill, 1) == ["- 8928 0"]
-      note = "No {bill} price: there are no samples to rank"
-      expect percentiles.stdout.contains("{note} (outbound).\n")
-      expect higher.stdout.contains("{note}.\n")
-    }
-  })
-}
-
-test "each term bills its own rate, whether a slot's two rates share a row or not" with scenarios {
-  split = rewritten_rows((start, inbound, outbound) => "{start},{inbound},\n{start},,{outbound}")
-  samples = each(two_way_csv, two_way_header + split)
-  with_tool(() => {
-    expect rows_of(run_march(by_percentile, [], samples), "corrected")
-      == ["in 8922 0 6 1 00:05 80.000000 80.00", "out 8922 0 6 1 00:15 60.000000"]
-    expect rows_of(run_march(by_sample, [], samples), "corrected")
-      == ["out 8922 0 6 1 00:10 85.000000 85.00"]
-  })
-}
-
-test "equal directions are billed as inbound" with scenarios {
-  samples = two_way_header + rewritten_rows((start, inbound, _) => "{start},{inbound},{inbound}")
-  billed = "in 8922 0 6 1 00:05 80.000000 80.00"
-  with_tool(() => {
-    expect rows_of(run_march(by_percentile, [], samples), "corrected")
-      == [billed, "out 8922 0 6 1 00:05 80.000000"]
-    expect rows_of(run_march(by_sample, [], samples), "corrected") == [billed]
-  })
-}
-
-test "a dispute over the quieter direction only matters beside one over the other" with scenarios {
-  backup = directed_json("backup", "out", "00:10", "00:20")
-  with_tool(() => {
-    alone = run_march(by_percentile, [backup])
-    expect rows_of(alone, "backup") == ["out 00:10 00:20 no_effect 80.00 80.00"]
-    expect summary_of(alone) == "Total credit: 0.00\n"
-
-    together = run_march(by_percentile, [tests_json("in"), backup])
-    expect rows_of(together, "tests") == ["in 00:00 00:10 decisive 60.00 80.00"]
-    expect rows_of(together, "backup") == ["out 00:10 00:20 decisive 80.00 60.00"]
-    expect summary_of(together) == "Total credit: 50.00\n"
-
-    higher = run_march(by_sample, [tests_json("in"), backup])
-    expect rows_of(higher, "corrected") == ["in 8922 0 6 1 00:25 40.000000 40.00"]
-    expect summary_of(higher) == "Total credit: 45.00\n"
-  })
-}
-
-test "links are pooled in each direction before the higher is chosen" with scenarios {
+test "a bill has each link's rate in the direction that set it" with scenarios {
   other = rewritten_rows((start, _, _) => "{start.replace("a,", "b,")},0,30000000")
   samples = two_way_csv + other
   pool = `["a", "b"]`
@@ -305,107 +211,8 @@ fn link_rates_of_last_run() -> List<rebill.Rate> {
   charge.link_rates
 }
 
-test "an empty cell follows the gap rule, even if the other direction is excused" with scenarios {
-  samples = two_way_csv.replace("90000000,10000000", "90000000,")
-  with_tool(() => {
-    expect rows_of(run_march(by_percentile, [], samples), "corrected")
-      == ["in 8922 0 6 1 00:05 80.000000 80.00", "out 8923 0 5 1 00:15 60.000000"]
-    expect rows_of(run_march(by_sample, [], samples), "corrected")
-      == ["in 8923 0 5 1 00:05 80.000000 80.00"]
-
-    excused = run_march(by_sample, [tests_json("in")], samples)
-    expect rows_of(excused, "corrected") == ["out 8923 0 5 1 00:15 60.000000 60.00"]
-    expect summary_of(excused) == "Total credit: 20.00\n"
-
-    expect rows_of(run_march(by_percentile, [], samples, "previous"), "corrected")
-      == ["in 8922 0 8928 2232 00:25 40.000000 40.00", "out 8923 0 8928 2232 00:25 15.000000"]
-    expect rows_of(run_march(by_sample, [], samples, "previous"), "corrected")
-      == ["in 8923 0 8928 2232 00:25 40.000000 40.00"]
-  })
-}
-
-test "a shift moves and overwrites the direction that it names, or else both" with scenarios {
-  outbound = directed_json("clock", "out", "00:10", "00:15", `{"shift_minutes": -10}`)
-  both = directed_json("clock", none, "00:10", "00:15", `{"shift_minutes": -10}`)
-  (term, clock, lost, credit) = each(
-    (by_percentile, outbound, "1 recorded sample", "0.00"),
-    (by_sample, outbound, "1 recorded sample", "5.00"),
-    (by_percentile, both, "2 recorded samples", "20.00"),
-    (by_sample, both, "2 recorded samples", "5.00"),
-  )
-  with_tool(() => {
-    result = run_march(term, [clock])
-    expect result.stdout.contains("Shifts overwrote {lost}.")
-    expect summary_of(result) == "Total credit: {credit}\n"
-  })
-}
-
-fn reset_json(direction: Str?) -> Text {
-  first = `{"time": "2026-03-01T00:05:00Z", "octets": 0}`
-  second = `{"time": "2026-03-01T00:10:00Z", "octets": 2812500000}`
-  directed_json(
-    "reset",
-    direction,
-    "00:05",
-    "00:10",
-    "\{\"recover_counters\": [{first}, {second}]}",
-  )
-}
-
-test "each direction of a slot has its own recovery, which has to name it" with scenarios {
-  recovery = `{"recover_samples": [{"time": "2026-03-01T00:05:00Z", "bps": 25000000}]}`
-  log = directed_json("log", "in", "00:05", "00:10", recovery)
-  term = each(by_percentile, by_sample)
-  with_tool(() => {
-    result = run_march(term, [log, reset_json("out")])
-    if term == by_percentile {
-      expect rows_of(result, "corrected")[1] == "out 8922 0 6 1 00:05 75.000000 75.00"
-      expect summary_of(result) == "Total credit: 5.00\n"
-    } else {
-      expect summary_of(result) == "Total credit: 0.00\n"
-    }
-
-    expect run_march(term, [log, reset_json("in")])
-      == refused(`in the case: disputes "log" and "reset" correct the same slot`)
-    expect run_march(term, [reset_json(none)])
-      == refused(`in the case: dispute "reset" has to name the direction that it recovers`)
-  })
-}
-
-fn inbound_csv() -> Text {
-  "link,time,bps\n" + rewritten_rows((start, inbound, _) => "{start},{inbound}")
-}
-
-test "samples that contradict or lack a direction are refused, as is an unknown term"
-    with scenarios {
-  term = each(by_percentile, by_sample)
-  with_tool(() => {
-    expect run_march(term, [], "{two_way_csv}a,2026-03-01T00:00:00Z,90000000,11000000\n")
-      == unusable("two outbound rates", "03-01T00:00")
-    expect run_march(term, [], inbound_csv()) == refused(
-      `in the samples: in_bps: there's no column with this name (no field matches 'bps'), on line 2`
-    )
-    expect run_march("sum", [])
-      == refused(`in the case: "contract.directions": must be higher_percentile or higher_sample`)
-  })
-}
-
-test "without directions, a dispute can't name one, and the report has none" with scenarios {
-  with_tool(() => {
-    expect run_march(none, [tests_json("in")], inbound_csv()) == refused(
-      "in the case: dispute \"tests\" names a direction, but the contract has no `directions`"
-    )
-
-    result = run_march(none, [tests_json(none)], inbound_csv())
-    expect rows_of(result, "corrected") == ["8922 2 4 1 00:10 30.000000 30.00"]
-    expect rows_of(result, "tests") == ["00:00 00:10 decisive 30.00 80.00"]
-    expect summary_of(result) == "Total credit: 50.00\n"
-  })
-}
-
 // The rates of the first eight slots of March, in Mbps.
 const eight_in = [10, 20, 90, 80, 70, 30, 40, 60]
-const eight_out = [65, 55, 5, 5, 5, 75, 50, 15]
 
 // When this slot of March 2026 starts.
 fn march_time(slot: Int) -> Text {
@@ -419,153 +226,6 @@ fn march_rows(link: Str, rates: [Int]) -> Text {
 }
 
 fn eight_csv() -> Text { "link,time,bps\n" + march_rows("a", eight_in) }
-
-fn two_way_eight_csv() -> Text {
-  rows = march_rows("a", eight_in).lines()
-  two_way_header
-    + List.filled_by(rows.size, at => "{rows[at]},{eight_out[at] * 1_000_000}\n").join("")
-}
-
-fn night_json() -> Text { directed_json("night", none, "00:00", "00:10") }
-
-fn peak_json(direction: Str?) -> Text { directed_json("tests", direction, "00:10", "00:15") }
-
-test "with no dispute, both excuse rules give the same bill" with scenarios {
-  excuse_rule = each("skip", "idle")
-  with_tool(() => {
-    expect rows_of(run_march(none, [], eight_csv(), excuse_rule: excuse_rule), "corrected")
-      == ["8920 0 8 2 00:20 70.000000 70.00"]
-  })
-}
-
-test "excusing quiet slots raises the bill under skip, which is the default" with scenarios {
-  with_tool(() => {
-    result = run_march(none, [night_json()], eight_csv(), excuse_rule: "skip")
-    expect rows_of(result, "corrected") == ["8920 2 6 1 00:15 80.000000 80.00"]
-    expect rows_of(result, "night") == ["00:00 00:10 decisive 80.00 70.00"]
-    expect summary_of(result) == "Total credit: -10.00\n"
-    expect run_march(none, [night_json()], eight_csv()) == result
-  })
-}
-
-test "excusing quiet slots costs nothing under idle" with scenarios {
-  expected = """
-    2026-03: credit 0.00
-
-    Bill       Missing  Excused  Ranked  Discarded  Set at                     Mbps  Price
-    original      8920        0       8          2  2026-03-01T00:20:00Z  70.000000  70.00
-    corrected     8920        2       8          2  2026-03-01T00:20:00Z  70.000000  70.00
-
-    Dispute  From                  To                    Verdict    Price alone  Price without
-    night    2026-03-01T00:00:00Z  2026-03-01T00:10:00Z  no_effect        70.00          70.00
-
-    Total credit: 0.00
-
-    """
-  with_tool(() => {
-    expect run_march(none, [night_json()], eight_csv(), excuse_rule: "idle")
-      == CommandResult { stdout: expected }
-  })
-}
-
-test "a busy slot that's idle frees another, whatever quiet ones are excused" with scenarios {
-  with_tool(() => {
-    expect summary_of(run_march(none, [peak_json(none)], eight_csv(), excuse_rule: "skip"))
-      == "Total credit: 0.00\n"
-
-    alone = run_march(none, [peak_json(none)], eight_csv(), excuse_rule: "idle")
-    expect rows_of(alone, "corrected") == ["8920 1 8 2 00:35 60.000000 60.00"]
-    expect summary_of(alone) == "Total credit: 10.00\n"
-
-    both = run_march(none, [peak_json(none), night_json()], eight_csv(), excuse_rule: "idle")
-    expect rows_of(both, "corrected") == ["8920 3 8 2 00:35 60.000000 60.00"]
-    expect rows_of(both, "tests") == ["00:10 00:15 decisive 60.00 70.00"]
-    expect rows_of(both, "night") == ["00:00 00:10 no_effect 70.00 60.00"]
-    expect summary_of(both) == "Total credit: 10.00\n"
-  })
-}
-
-test "a slot is idle once, however many disputes or links excuse it" with scenarios {
-  pool = `["a", "b"]`
-  samples = eight_csv() + march_rows("b", [5; 8])
-  night = dispute_json("night", "02-28T23:00", "03-01T00:10", `"excuse"`)
-  again = directed_json("again", none, "00:00", "00:10").replace(`["a"]`, pool)
-  with_tool(() => {
-    result = run_march(none, [night, again], samples, links: pool, excuse_rule: "idle")
-    expect rows_of(result, "original") == ["8920 0 8 2 00:20 75.000000 75.00"]
-    expect rows_of(result, "corrected") == ["8920 2 8 2 00:20 75.000000 75.00"]
-    expect rows_of(result, "night") == ["2026-02-28T23:00 00:10 no_effect 75.00 75.00"]
-    expect rows_of(result, "again") == ["00:00 00:10 no_effect 75.00 75.00"]
-    expect summary_of(result) == "{outside_heading}\nnight\n\nTotal credit: 0.00\n"
-  })
-}
-
-test "a whole month keeps its 446 discards under idle" with scenarios {
-  samples = "link,time,bps\n" + march_rows("a", List.filled_by(8928, at => at + 1))
-  first_days = dispute_json("tests", "03-01T00:00", "03-06T00:00", `"excuse"`)
-  last_day = dispute_json("tests", "03-31T00:00", "04-01T00:00", `"excuse"`)
-  (dispute, excuse_rule, counts, credit) = each(
-    (first_days, "skip", "0 1440 7488 374 ", "-72.00"),
-    (first_days, "idle", "0 1440 8928 446 ", "0.00"),
-    (last_day, "skip", "0 288 8640 432 ", "274.00"),
-    (last_day, "idle", "0 288 8928 446 ", "288.00"),
-  )
-  with_tool(() => {
-    result = run_march(none, [dispute], samples, "refuse", excuse_rule: excuse_rule, percentile: 95)
-    expect rows_of(result, "original")[0].ends_with(" 8482.00")
-    expect rows_of(result, "corrected")[0].starts_with(counts)
-    expect summary_of(result) == "Total credit: {credit}\n"
-  })
-}
-
-test "under the higher percentile, each direction has its own idle slots" with scenarios {
-  with_tool(() => {
-    result = run_march(by_percentile, [peak_json("in")], two_way_eight_csv(), excuse_rule: "idle")
-    expect rows_of(result, "corrected")
-      == ["in 8920 1 8 2 00:35 60.000000 60.00", "out 8920 0 8 2 00:05 55.000000"]
-    expect summary_of(result) == "Total credit: 10.00\n"
-  })
-}
-
-test "under the higher sample, a slot is only idle if both directions are excused" with scenarios {
-  samples = two_way_eight_csv()
-  with_tool(() => {
-    one = run_march(by_sample, [peak_json("in")], samples, excuse_rule: "idle")
-    expect rows_of(one, "corrected") == ["in 8920 0 8 2 00:20 70.000000 70.00"]
-    expect summary_of(one) == "Total credit: 5.00\n"
-
-    both = run_march(by_sample, [peak_json(none)], samples, excuse_rule: "idle")
-    expect rows_of(both, "corrected") == ["in 8920 1 8 2 00:20 70.000000 70.00"]
-    expect summary_of(both) == "Total credit: 5.00\n"
-
-    skipped = run_march(by_sample, [peak_json(none)], samples, excuse_rule: "skip")
-    expect rows_of(skipped, "corrected") == ["out 8920 1 7 1 00:25 75.000000 75.00"]
-    expect summary_of(skipped) == "Total credit: 0.00\n"
-  })
-}
-
-test "an unknown excuse rule is refused" with scenarios {
-  with_tool(() => {
-    expect run_march(none, [], eight_csv(), excuse_rule: "zero")
-      == refused(`in the case: "contract.excuse_rule": must be skip or idle`)
-  })
-}
-
-test "a month with only idle time left has no price, and the report says why" with scenarios {
-  term = each<Str?>(none, by_percentile, by_sample)
-  samples = if term is none { eight_csv() } else { two_way_eight_csv() }
-  (until, reason) = each(
-    ("00:30", "every sample is discarded, and only idle time is left"),
-    ("00:40", "there are no samples to rank"),
-  )
-  outage = directed_json("outage", none, "00:00", until)
-  with_tool(() => {
-    result = run_march(term, [outage], samples, excuse_rule: "idle")
-    expect result.exit_code == 1
-    expect result.stdout.contains("No corrected price: {reason}.\n")
-    expect result.stdout.ends_with("Total credit: unknown\n")
-  })
-}
 
 const cut_short = "in the samples: the last line has no line ending, so the file may be cut short."
   + " If it's whole, add the line ending"
@@ -902,16 +562,6 @@ test "an unusable slot is billed as a gap or is refused, in any order of the row
 
     rng.shuffle(edit rows)
     expect run_march(term, entries, drawn_csv(rows), links: pool) == result
-  })
-}
-
-test "the report says which direction has no samples to rank" with scenarios {
-  (direction, ending) =
-    each<(Str?, Str)>(("in", " (inbound)."), ("out", " (outbound)."), (none, "."))
-  march = directed_json("march", direction, "00:00", "00:05").replace("03-01T00:05", "04-01T00:00")
-  with_tool(() => {
-    expect rows_of(run_march(by_percentile, [march], steady_out_csv()), "No", 1)
-      == ["corrected price: there are no samples to rank{ending}"]
   })
 }
 

@@ -159,6 +159,17 @@ pub fn refused(message: Str) -> CommandResult {
   CommandResult { exit_code: 2, stderr: "rebill: {message}\n" }
 }
 
+// The refusal of a slot. `rates` is "two rates" or "a negative rate", with any direction.
+pub fn unusable(rates: Str, start: Timestamp, link: Str = "a") -> CommandResult {
+  refused(
+    "in the samples: link \"{link}\" has {rates} for {start}. "
+      + "An excuse or a recovery for that slot would let it pass"
+  )
+}
+
+pub const outside_heading =
+  "Disputes that also reach outside these months, where the total doesn't count them:"
+
 // What a successful run prints after its months, which is any lists and then the total.
 pub fn summary_of(result: CommandResult) -> Text {
   expect result.exit_code == 0 and result.stderr == ""

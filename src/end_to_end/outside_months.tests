@@ -1,12 +1,9 @@
 // The lists of disputes that touch none of the listed months, or also reach outside them.
 import server/scenarios
-import ./command { Case, Dispute, at, dispute, month, rows, run, summary_of }
+import ./command { Case, Dispute, at, dispute, month, outside_heading, rows, run, summary_of }
 import ./traffic { february, february_rows, month_end, month_end_rows }
 
 with scenarios
-
-const outside_heading =
-  "Disputes that also reach outside these months, where the total doesn't count them:"
 
 fn summary_for(months: [Str], disputes: [Dispute], samples: Str = month_end_rows) -> Text {
   summary_of(run(Case { ..month_end, months: months.map(name => month(name)), disputes }, samples))

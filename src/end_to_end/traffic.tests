@@ -15,3 +15,10 @@ pub const month_end = Case { percentile: 100 }
 
 pub const month_end_rows =
   rows("a", [10, 40, 90], from: at("03-31T23:45")) + rows("a", [20], from: at("04-01T00:05"))
+
+// The first six slots of March, in each direction.
+pub const six_in: List<Int?> = [90, 80, 30, 20, 10, 40]
+pub const six_out: List<Int?> = [10, 20, 85, 60, 50, 15]
+
+// The first eight slots of March, which cost 70.00 under a plain `Case {}`.
+pub const eight: List<Int?> = [10, 20, 90, 80, 70, 30, 40, 60]
