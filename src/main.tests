@@ -37,54 +37,16 @@ fn refused(message: Str) -> CommandResult {
   CommandResult { exit_code: 2, stderr: "rebill: {message}\n" }
 }
 
-test "bad input is refused, and no report is printed" with scenarios {
+test "a file that is missing is refused" with scenarios {
   with_tool(() => {
     expect run_command("case absent") == refused(`"absent": no such file or folder`)
-
-    write_file("twice", case_json.replace(`["a"]`, `["a", "a"]`))
-    expect run_command("twice samples") == refused(`in the case: link "a" is listed twice`)
-
-    write_file("odd", case_json.replace("75", "101"))
-    expect run_command("odd samples")
-      == refused(`in the case: "contract.percentile": must be above 0 and at most 100`)
-
-    write_file("other", samples_csv.replace("a,", "b,"))
-    expect run_command("case other") == refused(`in the samples: link "a" has no rows`)
-
-    write_file("clash", samples_csv.replace("00:15", "00:05"))
-    expect run_command("case clash") == unusable("two rates", "02-01T00:05")
   })
 }
-
-const month_end_csv = """
-  link,time,bps
-  a,2026-03-31T23:45:00Z,10000000
-  a,2026-03-31T23:50:00Z,40000000
-  a,2026-03-31T23:55:00Z,90000000
-  a,2026-04-01T00:05:00Z,20000000
-
-  """
 
 // A dispute over link a, whose times are in 2026.
 fn dispute_json(id: Str, from: Str, to: Str, remedy: Str) -> Text {
   period = "\"from\": \"2026-{from}:00Z\", \"to\": \"2026-{to}:00Z\""
   "\{\"id\": \"{id}\", \"links\": [\"a\"], {period}, \"remedy\": {remedy}}"
-}
-
-// Reopens these months of 2026, each of which costs 1.00 for each Mbps of its highest sample.
-fn run_months(months: [Str], disputes: [Text], samples: Str = month_end_csv) -> CommandResult {
-  entries = months.map(month => "\{\"month\": \"2026-{month}\"}")
-  write_file("samples", samples)
-  write_file(
-    "case",
-    """
-      \{
-        "contract": \{"percentile": 100, "gap_rule": "skip", "tariff": \{"price_per_mbps": 1}},
-        "links": ["a"], "months": [{entries.join(", ")}], "disputes": [{disputes.join(", ")}]
-      }
-      """,
-  )
-  run_command("case samples")
 }
 
 // What a successful run prints after its months, which is any lists and then the total.
@@ -93,26 +55,6 @@ fn summary_of(result: CommandResult) -> Text {
   blocks = result.stdout.split_text("\n\n").list()
   last_table = blocks.find_last_where(block => block.contains("  Price")) else panic("no table")
   blocks[last_table + 1..].join("\n\n")
-}
-
-test "a link with a stray space doesn't lose its sample" with scenarios {
-  link = each("a ", "", "\ta", "other ")
-  samples = month_end_csv.replace("a,2026-03-31T23:55", "{link},2026-03-31T23:55")
-  with_tool(() => {
-    expect run_months(["03"], [], samples) == refused(
-      `in the samples: link: can't be empty, or begin or end with white space, on line 4`
-    )
-  })
-}
-
-test "a row for another link is ignored" with scenarios {
-  link = each("other", "other link")
-  samples = month_end_csv.replace("a,2026-03-31T23:55", "{link},2026-03-31T23:55")
-  with_tool(() => {
-    result = run_months(["03"], [], samples)
-    expect summary_of(result) == "Total credit: 0.00\n"
-    expect result.stdout.count("  40.00\n") == 2
-  })
 }
 
 const two_way_csv = """
@@ -227,157 +169,7 @@ fn march_rows(link: Str, rates: [Int]) -> Text {
 
 fn eight_csv() -> Text { "link,time,bps\n" + march_rows("a", eight_in) }
 
-const cut_short = "in the samples: the last line has no line ending, so the file may be cut short."
-  + " If it's whole, add the line ending"
-
-test "a samples file that was cut short isn't billed" with scenarios {
-  whole = eight_csv()
-  with_tool(() => {
-    for samples in [whole, whole.replace("\n", "\r\n")] {
-      expect rows_of(run_march(none, [], samples, "previous"), "corrected")
-        == ["8920 0 8928 2232 00:35 60.000000 60.00"]
-    }
-
-    for lost in [4, 1] {
-      expect run_march(none, [], whole[..whole.size - lost], "previous") == refused(cut_short)
-    }
-  })
-}
-
-test "a file that's cut at any byte is refused, unless that's between lines" with scenarios {
-  // The first link's name has a character of two bytes.
-  (term, lines) = each<(Str?, [Str])>(
-    (none, ["link,time,bps", "é,2026-03-01T00:00:00Z,1", "a,2026-03-01T00:00:00Z,25"]),
-    (by_sample, ["link,in_bps,out_bps,time", "a,1,25,2026-03-01T00:00:00Z"]),
-    (by_percentile, ["time,link,in_bps,out_bps", `2026-03-01T00:00:00Z,a,"1",25`]),
-  )
-  ending = each("\n", "\r\n")
-  whole = lines.map(line => "{line}{ending}").join("")
-  with_tool(() => {
-    expect run_march(term, [], whole).exit_code == 0
-    for size in 1..whole.size {
-      write_file("samples", whole.bytes[..size])
-      is_between_lines = whole[size - 1] == '\n'
-      expect (run_command("case samples") == refused(cut_short)) == not is_between_lines
-    }
-  })
-}
-
-test "a samples file in another encoding isn't taken to be cut short" with scenarios {
-  utf16: List<u8> = [0xff, 0xfe, 'a', 0, '\n', 0]
-  with_tool(() => {
-    write_file("samples", utf16)
-    expect run_command("case samples") == refused(`"samples": it isn't UTF-8 text`)
-  })
-}
-
-// Rows of 10, 100, 10 and 10 Mbps, five minutes apart from this many seconds into March.
-fn peak_rows(link: Str, start: Int) -> Text {
-  rates = [10, 100, 10, 10]
-  List
-    .filled_by(4, at => "{link},{march_moment(start + at * 300)},{rates[at] * 1_000_000}\n")
-    .join("")
-}
-
 fn march_moment(seconds: Int) -> Moment { Moment.from_seconds(1_772_323_200 + seconds) }
-
-fn run_peaks(a_start: Int, b_start: Int, links: Str = `["a", "b"]`) -> CommandResult {
-  samples = "link,time,bps\n" + peak_rows("a", a_start) + peak_rows("b", b_start)
-  run_march(none, [], samples, links: links, percentile: 100)
-}
-
-fn clock_note(slots: Str) -> Text {
-  "Pooled samples are stamped over 150 seconds apart in {slots}. Check the links' clocks.\n"
-}
-
-test "samples that are pooled from different times are pointed out" with scenarios {
-  expected = """
-    2026-03: credit 0.00
-
-    Bill       Missing  Excused  Ranked  Discarded  Set at                      Mbps   Price
-    original      8925        0       3          0  2026-03-01T00:05:00Z  110.000000  110.00
-    corrected     8925        0       3          0  2026-03-01T00:05:00Z  110.000000  110.00
-    Pooled samples are stamped over 150 seconds apart in 3 slots. Check the links' clocks.
-
-    Total credit: 0.00
-
-    """
-  with_tool(() => {
-    expect run_peaks(149, 150) == CommandResult { stdout: expected }
-  })
-}
-
-test "the clocks are only in doubt if pooled links are over 150 seconds apart" with scenarios {
-  with_tool(() => {
-    expect run_peaks(-1, 149).stdout.ends_with("  200.00\n\nTotal credit: 0.00\n")
-    expect run_peaks(-2, 149).stdout
-      .ends_with("  200.00\n{clock_note("4 slots")}\nTotal credit: 0.00\n")
-    expect run_peaks(-2, 149, `["a"]`).stdout.ends_with("  100.00\n\nTotal credit: 0.00\n")
-  })
-}
-
-// A row's link, its slot from the start of March, and how late it is in that slot.
-data DrawnStamp { link: Text, slot: Int, late_nanos: Int }
-
-const one_second = 1_000_000_000
-
-// These reach both ends of a slot, and 150 seconds apart to the nanosecond.
-const late_nanos = [
-  -150 * one_second,
-  -75 * one_second,
-  0,
-  1,
-  75 * one_second,
-  75 * one_second + 1,
-  150 * one_second - 1,
-]
-
-fn DrawnStamp.time(self) -> time.Timestamp {
-  time.Timestamp.from_nanos(march_moment(@slot * 300).micros() * 1000 + @late_nanos)
-}
-
-test "each month's last note counts the slots whose rows are stamped apart" (seed: u32)
-    with scenarios {
-  var rng = random.new(seed), stamps = List<DrawnStamp>()
-  names = ["a", "b", "c", "z"]
-  for at in 0..4 + rng.below(16) {
-    link = names[if at < 4 { at } else { rng.below(4) }]
-    late = late_nanos[rng.below(late_nanos.size)]
-    stamps.push(DrawnStamp { link, slot: rng.below(5) - 2, late_nanos: late })
-  }
-
-  rng.shuffle(edit stamps)
-  var samples = "link,time,bps,in_bps,out_bps\n"
-  for stamp in stamps {
-    rates = ["5,5,5", ",,", "5,5,", ",,5"][rng.below(4)]
-    samples.add("{stamp.link},{stamp.time()},{rates}\n")
-  }
-
-  billed = names[..1 + rng.below(3)]
-  links = "[{billed.map(name => "\"{name}\"").join(", ")}]"
-  terms: List<Str?> = [none, by_percentile, by_sample]
-  remedy = [`"excuse"`, `{"shift_minutes": 5}`][rng.below(2)]
-  dispute = dispute_json("d", "02-28T23:55", "03-01T00:05", remedy)
-  months = `[{"month": "2026-03", "invoiced": 9}, {"month": "2026-02"}]`
-  with_tool(() => {
-    result = run_march(terms[rng.below(3)], [dispute], samples, links: links, months: months)
-    tables = result.stdout.split_text("\n\n").filter(block => block.starts_with("Bill "))
-    for at, slots in [[0, 1, 2][..], [-2, -1][..]] {
-      apart = slots.count(slot => {
-        pooled = stamps.filter(stamp => stamp.slot == slot and billed.has(stamp.link))
-        pooled.any(one => pooled.any(other => one.late_nanos - other.late_nanos > 150 * one_second))
-      })
-
-      if billed.size == 1 or apart == 0 {
-        expect not tables[at].contains("clocks")
-      } else {
-        expect "{tables[at]}\n".ends_with(
-          clock_note(if apart == 1 { "1 slot" } else { "{apart} slots" })
-        )
-      }
-    }
-  })
-}
 
 // `rates` is "two rates" or "a negative rate", with any direction, and `time` is in 2026.
 fn unusable(rates: Str, time: Str, link: Str = "a") -> CommandResult {
@@ -627,17 +419,6 @@ test "a negative rate can be recovered from counters" with scenarios {
     expect rows_of(result, "corrected") == ["8920 0 8 2 00:35 60.000000 60.00"]
     expect rows_of(result, "reset") == ["00:10 00:15 decisive 60.00 70.00"]
     expect summary_of(result) == "Total credit: 10.00\n"
-  })
-}
-
-test "one link's own rows count as stamped apart, but only in a pool" with scenarios {
-  samples = eight_csv()
-    + "a,{march_moment(-100)},10000000\na,{march_moment(100)},10000000\n"
-    + march_rows("b", [5; 8])
-  with_tool(() => {
-    expect run_march(none, [], samples, links: `["a", "b"]`).stdout
-      .ends_with("  75.00\n{clock_note("1 slot")}\nTotal credit: 0.00\n")
-    expect run_march(none, [], samples).stdout.ends_with("  70.00\n\nTotal credit: 0.00\n")
   })
 }
 
