@@ -8,6 +8,9 @@ import ./traffic { eight, february, february_rows, month_end, month_end_rows }
 
 with scenarios
 
+const cut_short = "in the samples: the last line has no line ending, so the file may be cut short."
+  + " If it's whole, add the line ending"
+
 test "bad input is refused, and no report is printed" {
   expect run(Case { ..february, links: ["a", "a"] }, february_rows)
     == refused(`in the case: link "a" is listed twice`)
@@ -17,6 +20,17 @@ test "bad input is refused, and no report is printed" {
     == refused(`in the samples: link "a" has no rows`)
   expect run(february, february_rows.replace("00:15", "00:05"))
     == unusable("two rates", at("02-01T00:05"))
+}
+
+test "of several faults, the one that's met first in reading the files is named" {
+  pool = Case { links: ["a", "b"] }
+  negative = "{one_way_header}{rows("a", [-1])}"
+  bad_row = "{negative}a,2026-03-01T00:05:00Z,x\n"
+  cut = "{bad_row}a,2026"
+  expect run_on_file(Case { ..pool, percentile: 101 }, cut).stderr.contains("in the case")
+  expect run_on_file(pool, cut) == refused(cut_short)
+  expect run_on_file(pool, bad_row).stderr.ends_with("on line 3\n")
+  expect run_on_file(pool, negative) == refused(`in the samples: link "b" has no rows`)
 }
 
 // The busiest of March's rows, which is on line 4, names this link.
@@ -34,9 +48,6 @@ test "a row for another link is ignored" {
   expect summary_of(result) == "Total credit: 0.00\n"
   expect result.stdout.count("  40.00\n") == 2
 }
-
-const cut_short = "in the samples: the last line has no line ending, so the file may be cut short."
-  + " If it's whole, add the line ending"
 
 test "a samples file that was cut short isn't billed" {
   case = Case { gap_rule: "previous" }
