@@ -2,8 +2,8 @@
 import cli
 import io
 import system
-import ./case_file
-import /rebill { Case, Link, Record, Slot }
+import /rebill { Case, Slot }
+import ./case_file { CaseFile }
 import ./report { MonthResult, Report }
 import ./sample_file { SampleFile }
 
@@ -19,34 +19,27 @@ const exit_lost_output = 3
 
 data BadInput { message: Text }
 
-fn reopen_months(options: Options) -> Report {
-  case_text = read_file(options.case)
-  file = case_file.parse(case_text) catch e { fail BadInput { message: "in the case: {e}" } }
-
-  sample_text = read_samples(options.samples)
-  samples = samples_for(file, sample_text) catch e {
-    fail BadInput { message: "in the samples: {e}" }
-  }
-
-  links = links_for(file, samples.records) catch e {
-    fail BadInput { message: "in the samples: {e}" }
-  }
-
-  case = Case(file.contract, links, file.disputes) catch e {
+fn reopen_months(case_path: Path, samples_path: Path) -> Report {
+  file = read_case(case_path)
+  samples = read_samples(samples_path, file)
+  case = Case(file.contract, samples.links, file.disputes) catch e {
     fail BadInput { message: "in the case: {e}" }
   }
 
   report_on(case, file.months, samples.slots_apart)
 }
 
-fn samples_for(file: case_file.CaseFile, sample_text: Str) -> SampleFile {
-  if file.contract.directions is none { return sample_file.parse(sample_text, file.link_names) }
-  sample_file.parse_two_way(sample_text, file.link_names)
+fn read_case(path: Path) -> CaseFile {
+  text = io.read_text(path) catch e { fail BadInput { message: "{e}" } }
+  case_file.parse(text) catch e { fail BadInput { message: "in the case: {e}" } }
 }
 
-fn links_for(file: case_file.CaseFile, records: [Record]) -> List<Link> {
-  periods = file.months.map(month => month.period)
-  records.map(record => record.to_link(file.disputes, periods))
+fn read_samples(path: Path, case: CaseFile) -> SampleFile {
+  bytes = io.read(path) catch e { fail BadInput { message: "{e}" } }
+  sample_file.parse(bytes, case) catch e {
+    if e is sample_file.NotUtf8(_) { fail BadInput { message: "{io.error(path, :not_utf8)}" } }
+    fail BadInput { message: "in the samples: {e}" }
+  }
 }
 
 fn report_on(case: Case, months: [case_file.Month], slots_apart: [Slot]) -> Report {
@@ -99,20 +92,10 @@ fn report_on(case: Case, months: [case_file.Month], slots_apart: [Slot]) -> Repo
   reported
 }
 
-fn read_file(file: cli.File) -> Text {
-  io.read_text(file.path()) catch e { fail BadInput { message: "{e}" } }
-}
-
-// This looks at the bytes, since a cut can fall inside a character.
-fn read_samples(file: cli.File) -> Text {
-  bytes = io.read(file.path()) catch e { fail BadInput { message: "{e}" } }
-  sample_file.check_ending(bytes) catch e { fail BadInput { message: "in the samples: {e}" } }
-  bytes.into_text() else fail BadInput { message: "{io.error(file.path(), :not_utf8)}" }
-}
-
+// This is internal so that the tests in end_to_end/ can run it.
 internal fn main() -> u8 {
   options = cli.read<Options>("rebill") catch e { return cli.report(e) }
-  rebilled = reopen_months(options) catch e {
+  rebilled = reopen_months(options.case.path(), options.samples.path()) catch e {
     return io.report(exit_bad_input, "rebill: {system.unquoted_line(e.message)}")
   }
 

@@ -1,9 +1,10 @@
 // Reads the recorded samples, from CSV with the columns link, time, and bps or else in_bps and
 // out_bps.
 import csv
-import time
+import time { Timestamp }
 import unicode
-import /rebill { RawSample, Record, Slot }
+import /rebill { Direction, Link, RawSample, Record, Slot }
+import ./case_file { CaseFile }
 import ./stamps { Stamps }
 
 // A row with a stray space or no name would be ignored as another link's, and its sample lost.
@@ -11,21 +12,19 @@ type LinkName = Text
   where not it.is_empty() and unicode.trim(it).size == it.size,
     "can't be empty, or begin or end with white space"
 
-// An empty bps cell is a missing sample, just as an absent row is.
-data Row { link: LinkName, time: time.Timestamp, bps: Int? }
+// An empty cell is a missing sample, just as an absent row is.
+data OneWayRow { link: LinkName, time: Timestamp, bps: Int? }
+data TwoWayRow { link: LinkName, time: Timestamp, in_bps: Int?, out_bps: Int? }
 
-Row is csv.Csv
-
-data TwoWayRow { link: LinkName, time: time.Timestamp, in_bps: Int?, out_bps: Int? }
-
+OneWayRow is csv.Csv
 TwoWayRow is csv.Csv
 
-data TwoWaySamples { inbound: List<RawSample> = [], outbound: List<RawSample> = [] }
-
 pub data SampleFile {
-  records: List<Record>,
+  links: List<Link>,
   slots_apart: List<Slot>,  // Where those links' rows are stamped too far apart to be simultaneous.
 }
+
+pub data NotUtf8 {}
 
 pub type InvalidSamples = cut_short | absent_link(name: Text)
 
@@ -39,54 +38,63 @@ InvalidSamples is Shown {
   }
 }
 
-// What's left of a rate that was cut is still a number, so only the line ending shows that a row is
-// whole. A file in another encoding is left to be refused for that.
-pub fn check_ending(file: [u8]) {
-  if file.is_empty() or file.ends_with("\n") { return }
-  if file.trim_partial_char().utf8() is not none { fail InvalidSamples.cut_short }
+// Returns the links that the case bills, in its order. Under a contract with `directions`, each
+// comes twice: inbound and then outbound. The file may hold other contracts' links too.
+pub fn parse(file: [u8], case: CaseFile) -> SampleFile {
+  (records, slots_apart) = read_records(whole_text(file), case)
+  periods = case.months.map(month => month.period)
+  SampleFile { links: records.map(record => record.to_link(case.disputes, periods)), slots_apart }
 }
 
-// Returns the named links' records, in that order. The file may hold other contracts' links too.
-pub fn parse(text: Str, names: [Text]) -> SampleFile {
-  var by_link = Map<Text, List<RawSample>>(), stamped = Stamps(names)
+// What's left of a rate that was cut is still a number, so only the line ending shows that a row is
+// whole. A cut can fall inside a character, but a file in another encoding is refused as that.
+fn whole_text(file: [u8]) -> Str {
+  lacks_ending = not file.is_empty() and not file.ends_with("\n")
+  if lacks_ending and file.trim_partial_char().utf8() is not none { fail InvalidSamples.cut_short }
+  file.utf8() else fail NotUtf8 {}
+}
+
+// Every link's rows. A link has a list of samples for each of the directions.
+type Rows {
+  directions: List<Direction?>,
+  by_link: Map<Text, List<List<RawSample>>> = Map(),
+  stamps: Stamps,
+}
+
+// The billed links' records, and the slots in which their rows are stamped apart.
+fn read_records(text: Str, case: CaseFile) -> (List<Record>, List<Slot>) {
+  is_two_way = case.contract.directions is not none
+  var rows = Rows {
+    directions: if is_two_way { [:inbound, :outbound] } else { [none] },
+    stamps: Stamps(case.link_names),
+  }
+
   var reader = csv.named_reader(text, ',')
   while reader.next() {
-    row = reader.decode<Row>()
-    stamped.add(row.link, row.time)
-    edit recorded = by_link.get_or_insert(row.link, [])
-    if row.bps is some(rate) {
-      recorded.push(RawSample { slot: rebill.nearest_slot(row.time.moment()), rate })
+    if is_two_way {
+      row = reader.decode<TwoWayRow>()
+      rows.add(row.link, row.time, [row.in_bps, row.out_bps])
+    } else {
+      row = reader.decode<OneWayRow>()
+      rows.add(row.link, row.time, [row.bps])
     }
   }
 
-  records = names.map(name => {
-    // This is most likely a misspelled name, which would otherwise make every slot a gap.
-    found = by_link.get(name) else fail InvalidSamples.absent_link(name)
-    Record { name, samples: found }
-  })
-
-  SampleFile { records, slots_apart: stamped.slots_apart() }
+  (case.link_names.flat_map(name => rows.records_of(name)), rows.stamps.slots_apart())
 }
 
-// The same for a contract with `directions`, so each link comes twice: inbound and then outbound.
-pub fn parse_two_way(text: Str, names: [Text]) -> SampleFile {
-  var by_link = Map<Text, TwoWaySamples>(), stamped = Stamps(names)
-  var reader = csv.named_reader(text, ',')
-  while reader.next() {
-    row = reader.decode<TwoWayRow>()
-    stamped.add(row.link, row.time)
-    edit recorded = by_link.get_or_insert(row.link, TwoWaySamples {})
-    slot = rebill.nearest_slot(row.time.moment())
-    if row.in_bps is some(rate) { recorded.inbound.push(RawSample { slot, rate }) }
-    if row.out_bps is some(rate) { recorded.outbound.push(RawSample { slot, rate }) }
+// Takes a row, which has a cell for each of the directions.
+fn Rows.add(edit self, link: Str, stamp: Timestamp, cells: [Int?]) {
+  @stamps.add(link, stamp)
+  slot = rebill.nearest_slot(stamp.moment())
+  edit samples = @by_link.get_or_insert_by(link, () => List.filled(cells.size, List<RawSample>()))
+  for at, cell in cells {
+    if cell is some(rate) { samples[at].push(RawSample { slot, rate }) }
   }
+}
 
-  var records = List<Record>()
-  for name in names {
-    found = by_link.get(name) else fail InvalidSamples.absent_link(name)
-    records.push(Record { name, samples: found.inbound, direction: :inbound })
-    records.push(Record { name, samples: found.outbound, direction: :outbound })
-  }
-
-  SampleFile { records, slots_apart: stamped.slots_apart() }
+fn Rows.records_of(self, name: Text) -> List<Record> {
+  // This is most likely a misspelled name, which would otherwise make every slot a gap.
+  found = @by_link.get(name) else fail InvalidSamples.absent_link(name)
+  List.filled_by(found.size, at => Record { name, samples: found[at], direction: @directions[at] })
 }

@@ -1,13 +1,24 @@
-import /rebill { Link, Period, Sample, UnusableSlot }
-import ./rebill/fixtures { two_way }
+import time { YearMonth }
+import /rebill { Contract, Period, Sample, UnusableSlot }
+import ./case_file { Month }
+import ./rebill/fixtures { contract_at, contract_by, two_way }
 
-// The links, if the first day of 1970 is billed and there's no dispute.
-fn SampleFile.links(self) -> List<Link> {
-  @records.map(record => record.to_link([], [Period { from: 0, to: 288 }]))
+const one_way_contract = contract_at(95)
+const two_way_contract = contract_by(:higher_sample, 95)
+
+// The links in a file with these lines, if the first day of 1970 is billed and there's no dispute.
+fn links_in(lines: Str, names: [Text], contract: Contract = one_way_contract) -> List<Link> {
+  name = YearMonth.read("1970-01") else panic("that's a month")
+  month = Month { name, period: Period { from: 0, to: 288 }, invoiced: none }
+  parse("{lines}\n", CaseFile { contract, link_names: names, months: [month], disputes: [] }).links
 }
 
 fn link_a(rows: Str) -> List<Sample> {
-  parse("link,time,bps\n{rows}", ["a"]).links()[0].recorded.samples
+  links_in("link,time,bps\n{rows}", ["a"])[0].recorded.samples
+}
+
+fn two_way_a(rows: Str) -> List<Link> {
+  links_in("link,time,in_bps,out_bps\n{rows}", ["a"], two_way_contract)
 }
 
 test "an empty cell is a gap, and a zero is a sample" {
@@ -36,7 +47,7 @@ test "a time needs its offset from UTC" {
 }
 
 test "a file without the bps column isn't read as all gaps" {
-  expect parse("link,time,mbps\na,1970-01-01T00:00:00Z,1", ["a"]) fails csv.RecordError {
+  expect links_in("link,time,mbps\na,1970-01-01T00:00:00Z,1", ["a"]) fails csv.RecordError {
     column: "bps",
     ..,
   }
@@ -64,7 +75,7 @@ test "links come back in the order asked for, each with only its own rows" {
     A,1970-01-01T00:00:00Z,2
     b,1970-01-01T00:00:00Z,3
     """
-  links = parse(text, ["b", "A", "a"]).links()
+  links = links_in(text, ["b", "A", "a"])
   expect links.map(link => link.name) == ["b", "A", "a"]
   expect links.map(link => link.recorded.samples.map(sample => sample.rate)) == [[3], [2], [1]]
 }
@@ -111,10 +122,6 @@ test "a bad link is refused with its line in the file, even if its rate is empty
   expect link_a(rows) fails csv.RecordError { column: "link", line: 6, .. }
 }
 
-fn two_way_a(rows: Str) -> List<Link> {
-  parse_two_way("link,time,in_bps,out_bps\n{rows}", ["a"]).links()
-}
-
 test "an empty cell is a gap in its own direction, which another row may fill" {
   rows = """
     a,1970-01-01T00:00:00Z,1,
@@ -133,8 +140,9 @@ test "both directions of each link come back in the order asked for, and bps is 
     2,junk,1,a,1970-01-01T00:00:00Z
     4,junk,3,b,1970-01-01T00:00:00Z
     """
-  expect parse_two_way(text, ["b", "a"]).links() == two_way("b", [3], [4]) + two_way("a", [1], [2])
-  expect parse_two_way(text, ["a", "c"]) fails InvalidSamples.absent_link("c")
+  expect links_in(text, ["b", "a"], two_way_contract)
+    == two_way("b", [3], [4]) + two_way("a", [1], [2])
+  expect links_in(text, ["a", "c"], two_way_contract) fails InvalidSamples.absent_link("c")
 }
 
 test "rows have to agree in each direction" {
@@ -164,12 +172,12 @@ test "a row with two rates is checked as any other is, even if it's another link
 
 test "a direction without its column isn't read as all gaps" {
   row = "a,1970-01-01T00:00:00Z,1,1"
-  expect parse_two_way("link,time,bps,out_bps\n{row}", ["a"]) fails csv.RecordError {
+  expect links_in("link,time,bps,out_bps\n{row}", ["a"], two_way_contract) fails csv.RecordError {
     column: "in_bps",
     ..,
   }
 
-  expect parse_two_way("link,time,in_bps,bps\n{row}", ["a"]) fails csv.RecordError {
+  expect links_in("link,time,in_bps,bps\n{row}", ["a"], two_way_contract) fails csv.RecordError {
     column: "out_bps",
     ..,
   }
