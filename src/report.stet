@@ -113,14 +113,9 @@ fn bill_rows(label: Str, bill: Bill) -> List<List<Text>> {
 
 fn bill_row(label: Str, bill: Bill) -> List<Text> {
   :priced(charge) = bill.outcome else return count_cells(label, none, bill.coverage)
-  peak = Peak {
-    slot: charge.slot,
-    rate: charge.rate,
-    ranked: charge.ranked,
-    discarded: charge.discarded,
-  }
-
-  count_cells(label, charge.direction, bill.coverage) + peak_cells(peak) + ["{charge.price}"]
+  count_cells(label, charge.direction, bill.coverage)
+    + peak_cells(charge.peak())
+    + ["{charge.price}"]
 }
 
 fn unbilled_row(label: Str, ranking: Ranking) -> List<Text> {
@@ -164,8 +159,7 @@ fn notes(result: MonthResult) -> Text {
 
 fn why_unpriced(bill: Bill) -> Text? {
   :unpriced(why) = bill.outcome else return none
-  is_idle = why is :no_samples and bill.coverage.measured > 0
-  reason = if is_idle {
+  reason = if bill.has_only_idle_time_left() {
     "every sample is discarded, and only idle time is left"
   } else {
     why.reason

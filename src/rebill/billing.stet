@@ -178,15 +178,8 @@ fn outcome_of(contract: Contract, rank: Rank, traffic: Traffic, period: Period) 
   }
 
   price = contract.tariff.price(peak.rate) else return :unpriced(:too_large)
-  :priced(Charge {
-    direction: traffic.direction,
-    slot: peak.slot,
-    link_rates: pool.rates_at(traffic.columns, peak.slot - period.from),
-    rate: peak.rate,
-    ranked: peak.ranked,
-    discarded: peak.discarded,
-    price,
-  })
+  link_rates = pool.rates_at(traffic.columns, peak.slot - period.from)
+  :priced(peak.charged(traffic.direction, link_rates, price))
 }
 
 // ## What the helpers above tell each other, so that the claims on `bill` can be proved

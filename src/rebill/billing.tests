@@ -158,6 +158,17 @@ test "a period with only idle time left has no price, but one with a measured ze
     == :unpriced(:no_samples)
 }
 
+test "a bill tells samples that were all discarded from having none" {
+  links = [link_with("a", [10, 20, 30, 40])]
+  (excused, is_only_idle) = each((2, false), (3, true), (4, false))
+  found =
+    bill(with_idle(contract_at(75)), links, [dispute_on("a", 0, excused, :excuse)], four_slots)
+  expect found.has_only_idle_time_left() == is_only_idle
+
+  gapped = bill(contract_at(75, :refuse), [link_with("a", [10])], [], four_slots)
+  expect not gapped.has_only_idle_time_left()
+}
+
 test "a direction with only idle time left has no rate" {
   contract = with_idle(contract_by(:higher_percentile, 75))
   links = two_way("a", [1, 2, 3, 4], [5, 6, 7, 8])

@@ -17,6 +17,11 @@ pub data Contract {
 // How many of the pool's slots are of each kind.
 pub data Coverage { measured: Size, missing: Size, excused: Size }
 
+// The highest rate that's left once the busiest are discarded, and the earliest slot that has it.
+pub data Peak { slot: Slot, rate: Rate, ranked: Size, discarded: Size }
+
+// A peak and its price. The peak's four fields are repeated here because the library's callers use
+// them by these names. Only the two functions below copy them.
 pub data Charge {
   direction: Direction? = none,  // This is none only if the contract has no `directions`.
   slot: Slot,  // The earliest slot whose total is the billed rate.
@@ -27,7 +32,26 @@ pub data Charge {
   price: Price,
 }
 
-// Under `idle`, there are also no samples once all of them are discarded.
+fn Peak.charged(self, direction: Direction?, take link_rates: List<Rate>, price: Price) -> Charge {
+  claim result.peak() == self
+
+  Charge {
+    direction,
+    slot: @slot,
+    link_rates,
+    rate: @rate,
+    ranked: @ranked,
+    discarded: @discarded,
+    price,
+  }
+}
+
+pub fn Charge.peak(self) -> Peak {
+  Peak { slot: @slot, rate: @rate, ranked: @ranked, discarded: @discarded }
+}
+
+// `no_samples` means that none is left to bill. Either none was measured, or under `idle`, all of
+// them were discarded. `Bill.has_only_idle_time_left` tells which.
 pub table Unpriced | reason: Str {
   has_gaps         | "the gap rule refuses a month with missing samples"
   no_samples       | "there are no samples to rank"
@@ -35,9 +59,6 @@ pub table Unpriced | reason: Str {
 }
 
 pub type Outcome = priced(Charge) | unpriced(Unpriced)
-
-// The highest rate that's left once the busiest are discarded, and the earliest slot that has it.
-pub data Peak { slot: Slot, rate: Rate, ranked: Size, discarded: Size }
 
 pub type Rank = rated(Peak) | unrated(Unpriced)
 
@@ -50,4 +71,9 @@ pub data Bill { coverage: Coverage, outcome: Outcome, rankings: List<Ranking> = 
 
 pub fn Bill.price(self) -> Price? {
   if @outcome is :priced(charge) { charge.price } else { none }
+}
+
+// True if there's no price because every sample was discarded, and not for want of samples.
+pub fn Bill.has_only_idle_time_left(self) -> Bool {
+  @outcome == :unpriced(:no_samples) and @coverage.measured > 0
 }
