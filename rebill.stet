@@ -11,15 +11,15 @@ import ./src/rebill/disputes
 import ./src/rebill/findings
 import ./src/rebill/gaps
 import ./src/rebill/ranking
-import ./src/rebill/rebill
+import ./src/rebill/cases
 import ./src/rebill/records
 import ./src/rebill/samples
 import ./src/rebill/slots
 import ./src/rebill/tariff
 
-pub type Case = rebill.Case
-pub type InvalidCase = rebill.InvalidCase
-pub type Flaw = rebill.Flaw
+pub type Case = cases.Case
+pub type InvalidCase = cases.InvalidCase
+pub type Flaw = cases.Flaw
 
 // The contract.
 pub type Contract = billing.Contract
@@ -59,7 +59,7 @@ pub type Offset = disputes.Offset
 pub type InvalidPeriod = disputes.InvalidPeriod
 
 // What reopening a period returns.
-pub type Rebill = rebill.Rebill
+pub type Rebill = cases.Rebill
 pub type Bill = billing.Bill
 pub type Coverage = billing.Coverage
 pub type Outcome = billing.Outcome

@@ -7,7 +7,7 @@ import ./disputes { Dispute, Remedy }
 import ./fixtures { series_from }
 import ./gaps { GapRule }
 import ./ranking { Percent }
-import ./rebill { Case }
+import ./cases { Case }
 import ./samples { Link, Rate, Series }
 import ./slots { Period }
 import ./tariff { Mbps, Tariff }
