@@ -46,7 +46,10 @@ fn report_on(case: Case, months: [case_file.Month], slots_apart: [Slot]) -> Repo
   // Pressing the disputes that mattered in any month, and those listed beside them, gets every
   // corrected price.
   claim every month in months {
-    case.is_won_by(report.mattered_ids(result.months) + result.also_to_press, month.period)
+    case.loses_no_price_with(
+      report.mattered_ids(result.months) + result.also_to_press,
+      month.period,
+    )
   }
 
   // Dropping any one of those listed beside them loses a corrected price that the report shows.
@@ -54,7 +57,7 @@ fn report_on(case: Case, months: [case_file.Month], slots_apart: [Slot]) -> Repo
     rest = report.mattered_ids(result.months) + result.also_to_press.filter(other => other != id)
     any at, month in months {
       result.months.get(at)?.rebill.corrected.price() is not none
-        and not case.is_won_by(rest, month.period)
+        and not case.loses_no_price_with(rest, month.period)
     }
   }
 

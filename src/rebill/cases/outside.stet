@@ -26,7 +26,7 @@ spec fn straddles(dispute: Dispute, periods: [Period]) -> Bool {
 // True if any period apart from these costs the same with no dispute pressed as with all of them.
 pub spec fn Case.changes_no_price_outside(self, periods: [Period]) -> Bool {
   every other: Period {
-    periods.any(period => period.overlaps(other)) or @costs_the_same_with([], other)
+    periods.any(period => period.overlaps(other)) or @has_same_price_or_none_with([], other)
   }
 }
 
@@ -37,7 +37,7 @@ pub proof fn Case.other_prices_are_unchanged(self, periods: [Period]) {
   claim @changes_no_price_outside(periods)
 
   prove every other: Period {
-    if not periods.any(period => period.overlaps(other)) { @costs_the_same_with([], other) }
+    if not periods.any(period => period.overlaps(other)) { @has_same_price_or_none_with([], other) }
   } by {
     billing.same_totals(@contract, @links, [], @disputes, @disputes, other)
   }
