@@ -1,8 +1,8 @@
 // The report for people: each month's bills, its credit, and a verdict on each dispute.
 import time { YearMonth }
-import unicode
+import unicode { Align }
 import /rebill {
-  Bill, Coverage, Direction, Finding, Mbps, Money, Peak, Ranking, Rebill, mattered_in, timestamp_of,
+  Bill, Coverage, Direction, Finding, Mbps, Money, Peak, Price, Rebill, mattered_in, timestamp_of,
 }
 import ./stamps { max_seconds_apart }
 
@@ -16,7 +16,7 @@ pub data Report {
   has_directions: Bool,
   months: List<MonthResult>,
   dispute_ids: List<Text>,
-  also_to_press: List<Text>,     // The whole credit needs these, though they mattered in no month.
+  also_to_press: List<Text>,  // Some corrected price needs these, though they mattered in no month.
   reaching_outside: List<Text>,  // These may also change the price of a month that isn't listed.
 }
 
@@ -78,64 +78,80 @@ fn month_section(result: MonthResult, has_directions: Bool) -> Text {
   blocks.join("\n") + "\n"
 }
 
-// Lays out rows whose second column is the direction, which only a contract with directions shows.
-fn table_of(
-  take rows: List<List<Text>>,
-  take alignments: List<unicode.Align>,
-  has_directions: Bool,
-) -> Text {
-  if not has_directions {
-    for edit row in rows { _ = row.remove(1) }
-    _ = alignments.remove(1)
-  }
+table BillColumn | heading: Str | align: Align {
+  bill           | "Bill"       | :left
+  direction      | "Direction"  | :left
+  missing        | "Missing"    | :right
+  excused        | "Excused"    | :right
+  ranked         | "Ranked"     | :right
+  discarded      | "Discarded"  | :right
+  set_at         | "Set at"     | :left
+  mbps           | "Mbps"       | :right
+  price          | "Price"      | :right
+}
 
-  unicode.format_table(rows, alignments)
+// A whole bill, or one of its directions if each is ranked by itself.
+data BillRow {
+  label: Text,
+  direction: Direction?,
+  coverage: Coverage,
+  peak: Peak?,
+  price: Price?,  // Only the row that's billed has one.
 }
 
 fn bill_table(reopened: Rebill, has_directions: Bool) -> Text {
-  heading: List<List<Text>> = [
-    ["Bill", "Direction", "Missing", "Excused", "Ranked", "Discarded", "Set at", "Mbps", "Price"],
-  ]
-  table_of(
-    heading + bill_rows("original", reopened.original) + bill_rows("corrected", reopened.corrected),
-    [:left, :left, :right, :right, :right, :right, :left, :right, :right],
-    has_directions,
+  columns = BillColumn.all.filter(column => has_directions or column is not :direction)
+  rows = bill_rows("original", reopened.original) + bill_rows("corrected", reopened.corrected)
+  headings: List<Text> = columns.map(column => column.heading)
+  unicode.format_table(
+    [headings] + rows.map(row => columns.filter_map(column => row.cell(column))),
+    columns.map(column => column.align),
   )
 }
 
-fn bill_rows(label: Str, bill: Bill) -> List<List<Text>> {
-  if bill.rankings.is_empty() { return [bill_row(label, bill)] }
-  bill.rankings.map(ranking => {
-    is_billed = bill.outcome is :priced(charge) and charge.direction == ranking.direction
-    if is_billed { bill_row(label, bill) } else { unbilled_row(label, ranking) }
+fn bill_rows(label: Str, bill: Bill) -> List<BillRow> {
+  charge = if bill.outcome is :priced(found) { found } else { none }
+  if bill.rankings.is_empty() {
+    return [
+      BillRow {
+        label,
+        direction: charge?.direction,
+        coverage: bill.coverage,
+        peak: charge?.peak(),
+        price: charge?.price,
+      },
+    ]
+  }
+
+  bill.rankings.map(ranking => BillRow {
+    label,
+    direction: ranking.direction,
+    coverage: ranking.coverage,
+    peak: if ranking.rank is :rated(peak) { peak } else { none },
+    price: if charge?.direction == ranking.direction { charge?.price } else { none },
   })
 }
 
-fn bill_row(label: Str, bill: Bill) -> List<Text> {
-  :priced(charge) = bill.outcome else return count_cells(label, none, bill.coverage)
-  count_cells(label, charge.direction, bill.coverage)
-    + peak_cells(charge.peak())
-    + ["{charge.price}"]
-}
-
-fn unbilled_row(label: Str, ranking: Ranking) -> List<Text> {
-  counts = count_cells(label, ranking.direction, ranking.coverage)
-  if ranking.rank is :rated(peak) { counts + peak_cells(peak) } else { counts }
-}
-
-fn count_cells(label: Str, direction: Direction?, coverage: Coverage) -> List<Text> {
-  [label, direction?.label else "-", "{coverage.missing}", "{coverage.excused}"]
-}
-
-fn peak_cells(peak: Peak) -> List<Text> {
-  ["{peak.ranked}", "{peak.discarded}", "{timestamp_of(peak.slot)}", "{Mbps.units(peak.rate)}"]
+// A row with no peak or no price ends early, so the columns for those have to come last.
+fn BillRow.cell(self, column: BillColumn) -> Text? {
+  match column {
+    :bill => @label
+    :direction => @direction?.label else "-"
+    :missing => "{@coverage.missing}"
+    :excused => "{@coverage.excused}"
+    :ranked => @peak.map(peak => "{peak.ranked}")
+    :discarded => @peak.map(peak => "{peak.discarded}")
+    :set_at => @peak.map(peak => "{timestamp_of(peak.slot)}")
+    :mbps => @peak.map(peak => "{Mbps.units(peak.rate)}")
+    :price => @price.map(price => "{price}")
+  }
 }
 
 fn notes(result: MonthResult) -> Text {
   reopened = result.rebill
   var lines = ""
-  if why_unpriced(reopened.original) is some(why) { lines.add("No original price: {why}.\n") }
-  if why_unpriced(reopened.corrected) is some(why) { lines.add("No corrected price: {why}.\n") }
+  if no_price_reason(reopened.original) is some(why) { lines.add("No original price: {why}.\n") }
+  if no_price_reason(reopened.corrected) is some(why) { lines.add("No corrected price: {why}.\n") }
 
   if reopened.invoiced is some(invoiced) and reopened.original.price() != invoiced {
     lines.add(
@@ -149,6 +165,8 @@ fn notes(result: MonthResult) -> Text {
   }
 
   if result.slots_apart > 0 {
+    // Unlike the count of samples above, this has no thousands separator. It counts slots, and so
+    // it's written as the table of bills writes them.
     slots = if result.slots_apart == 1 { "1 slot" } else { "{result.slots_apart} slots" }
     lines.add("Pooled samples are stamped over {max_seconds_apart} seconds apart in {slots}. ")
     lines.add("Check the links' clocks.\n")
@@ -157,7 +175,7 @@ fn notes(result: MonthResult) -> Text {
   lines
 }
 
-fn why_unpriced(bill: Bill) -> Text? {
+fn no_price_reason(bill: Bill) -> Text? {
   :unpriced(why) = bill.outcome else return none
   reason = if bill.has_only_idle_time_left() {
     "every sample is discarded, and only idle time is left"
@@ -169,23 +187,35 @@ fn why_unpriced(bill: Bill) -> Text? {
   if unrated is [only] { "{reason} ({only.direction.name})" } else { reason }
 }
 
-fn finding_table(findings: [Finding], has_directions: Bool) -> Text {
-  var rows: List<List<Text>> = [
-    ["Dispute", "Direction", "From", "To", "Verdict", "Price alone", "Price without"],
-  ]
-  for finding in findings {
-    rows.push([
-      finding.dispute_id,
-      finding.direction?.label else "both",
-      "{timestamp_of(finding.period.from)}",
-      "{timestamp_of(finding.period.to)}",
-      finding.verdict.name,
-      amount(finding.price_alone),
-      amount(finding.price_without),
-    ])
-  }
+table FindingColumn | heading: Str    | align: Align {
+  dispute           | "Dispute"       | :left
+  direction         | "Direction"     | :left
+  from              | "From"          | :left
+  to                | "To"            | :left
+  verdict           | "Verdict"       | :left
+  price_alone       | "Price alone"   | :right
+  price_without     | "Price without" | :right
+}
 
-  table_of(rows, [:left, :left, :left, :left, :left, :right, :right], has_directions)
+fn finding_table(findings: [Finding], has_directions: Bool) -> Text {
+  columns = FindingColumn.all.filter(column => has_directions or column is not :direction)
+  headings: List<Text> = columns.map(column => column.heading)
+  unicode.format_table(
+    [headings] + findings.map(finding => columns.map(column => finding_cell(finding, column))),
+    columns.map(column => column.align),
+  )
+}
+
+fn finding_cell(finding: Finding, column: FindingColumn) -> Text {
+  match column {
+    :dispute => finding.dispute_id
+    :direction => finding.direction?.label else "both"
+    :from => "{timestamp_of(finding.period.from)}"
+    :to => "{timestamp_of(finding.period.to)}"
+    :verdict => finding.verdict.name
+    :price_alone => amount(finding.price_alone)
+    :price_without => amount(finding.price_without)
+  }
 }
 
 fn total_line(results: [MonthResult]) -> Text {
