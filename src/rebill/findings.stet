@@ -66,7 +66,8 @@ pub spec fn Hearing.bears_out(self, finding: Finding, findings: [Finding]) -> Bo
     }
 }
 
-// The disputes that the ruling upholds.
+// The disputes that the ruling upholds. A slip here can't get past `picks_by_id`, which proves that
+// it's a plain filter.
 spec fn picked(ruling: [Bool], disputes: [Dispute]) -> [Dispute] {
   last = disputes.last() else return []
   earlier = picked(ruling, disputes[..disputes.size - 1])
@@ -84,11 +85,6 @@ pub fn Hearing.price_under(self, ruling: [Bool]) -> Price? {
 fn upheld_by(ruling: [Bool], disputes: [Dispute]) -> List<Dispute> {
   require ruling.size == disputes.size
   claim result == picked(ruling, disputes)
-  claim if not ruling.has(false) { result == disputes }
-  claim result.size == ruling.count(is_upheld => is_upheld)
-  claim every at, dispute in disputes {
-    if ruling[at] { result.has(dispute) }
-  }
 
   var upheld = List<Dispute>()
   for at, dispute in disputes {

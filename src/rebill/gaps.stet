@@ -45,6 +45,8 @@ pub spec fn ranked_rates(totals: [Total], rule: GapRule, count: Int) -> [i128] {
 
 fn measured_rates(totals: [Total]) -> List<i128> {
   claim result == measured_in(totals)
+
+  // These are steps that keep the proofs of the three guards on `rates_to_rank` quick.
   claim result.size == totals.count(total => total is :measured(_))
   claim every rate in result { totals.has(:measured(rate)) }
   claim every rate: i128 {
@@ -59,12 +61,17 @@ pub fn rates_to_rank(totals: [Total], rule: GapRule) -> List<i128>? {
   spec measured_count = totals.count(total => total is :measured(_))
   spec missing_count = totals.count(total => total is :missing)
 
+  // The exact result.
   claim (result is none) == (rule is :refuse and totals.has(:missing))
   claim if result is some(rates) { rates == ranked_rates(totals, rule, totals.size) }
+
+  // The other three claims guard against a slip in `ranked_rates`. First, no rate is made up, so a
+  // gap never becomes a zero. The proof of billing's `rank_of` needs this one too.
   claim if result is some(rates) {
     every rate in rates { totals.has(:measured(rate)) }
   }
 
+  // Either every gap has one stand-in or none has, and an excused slot never has one.
   claim if result is some(rates) {
     rates.size
       == measured_count + if rule is :skip or measured_count == 0 { 0 } else { missing_count }

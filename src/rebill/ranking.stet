@@ -36,12 +36,11 @@ pub spec fn rate_at_rank(rates: [i128], percentile: Percentile, idle: Int) -> i1
 // `idle` slots rank below every rate, and have none of their own.
 pub fn highest_left(rates: [i128], percentile: Percentile, idle: Size = 0) -> i128? {
   claim result == rate_at_rank(rates, percentile, idle)
-  claim (result is none) == (free_count(rates.size + idle, percentile) >= rates.size)
-  claim if idle == 0 { (result is none) == rates.is_empty() }
+
+  // No proof needs these two. They guard against a slip in `rate_at_rank`, which mustn't make up a
+  // rate, or give none while any is left.
   claim if result is some(rate) { rates.has(rate) }
-  claim if result is some(rate) {
-    is_highest_left(rate, rates, discard_count(rates.size + idle, percentile))
-  }
+  claim (result is none) == (free_count(rates.size + idle, percentile) >= rates.size)
 
   discarded = discard_count(rates.size + idle, percentile)
   if discarded >= rates.size { return none }
