@@ -23,30 +23,67 @@
 
 ## Other rules that a user would notice
 
-- A repeated sample counts once. A recovered sample that's negative, or that another contradicts, is
-  refused.
-- A refusal for an unusable slot names the start of the slot, and not the row's own stamp. It's the
-  earliest, in the first link and direction that has one.
+### Samples
+
+- A repeated sample counts once.
+- Rows for other links are checked and then ignored. A listed link with no rows at all is refused.
+- A row whose link is empty, or begins or ends with white space, is refused, whichever contract it's for.
+  White space is any of Unicode's, such as a no-break space. A zero-width space isn't one of those, so a
+  name that has one is another link's.
 - A recorded rate that isn't a whole number or doesn't fit in 64 bits is a bad row, even if it's negative.
   No dispute lets it pass.
-- Rows for other links are checked and then ignored. A listed link with no rows at all is refused.
-- White space around a link is any of Unicode's, such as a no-break space. A zero-width space isn't
-  one of those, so a name that has one is another link's.
-- If several links are billed, a slot counts as stamped apart when the earliest and the latest of all
-  their rows in it are over 150 seconds apart, even if both are one link's.
 - A rate column that the contract doesn't use, such as `bps` under `directions`, isn't read or checked.
-- Under `idle`, an idle slot ranks below even a measured zero.
-- One missing link makes its pool's whole slot missing, in that direction.
-- Only `higher_percentile` names a direction in the reason for no price. `higher_sample` doesn't, even
-  if all the gaps are in one direction.
-- Under `higher_percentile`, a direction whose rate is too large for 64 bits has no rate. If only the
-  price is too large, both rows show their rates, and neither has a price.
-- Even a recovery with no samples has to name its direction, so it takes two to strike out both.
+- An empty cell is a gap in that direction only, so a slot's two rates may be on separate rows.
+- A slot is unusable for just one link and direction, but whatever other rows it has there. A refusal names
+  the start of the slot, and not the row's own stamp. It's the earliest, in the first link and direction
+  that has one.
+- The note on clocks is a month's last, and only appears if several links are billed. A slot counts when
+  the earliest and the latest of all their rows in it are over 150 seconds apart, even if both are one
+  link's. That goes by the file alone, whatever the rates, directions or disputes, and changes no price.
+
+### Disputes
+
+- `Case.new` refuses links and disputes for just these reasons:
+  - There's no link, or a link or an id is repeated.
+  - A link or a dispute has directions that don't fit the contract, or a recovery lacks one that it needs.
+    Even a recovery with no samples needs one, so it takes two to strike out both directions.
+  - A dispute names no link, or one that isn't billed.
+  - Recovered samples are for several links, or are outside their dispute's period.
+  - In one direction of one link, two recoveries overlap, or two shifts move or land on the same slot.
 - A shift or a recovery is refused if it starts in the second half of a slot or ends in the first half,
   as that slot's sample could be outside it.
-- A shift has to be a multiple of five minutes. The slots that it leaves are gaps.
-- A price is rounded once, and half a cent rounds up.
-- A month with nothing to rank isn't charged even the base fee.
+- In any one slot, an excuse comes first, then a recovery, then a shifted sample, and then the recorded one.
+- A shift has to be a multiple of five minutes, and the slots that it leaves are gaps. It reaches those and
+  the slots that it lands on, but not those between.
+- The result says how many recorded samples were overwritten by shifted ones. Each direction's counts as one.
+- A recovered sample or a counter reading, like a row, belongs to the slot that starts nearest to it.
+- A recovered sample's rate is called `bps` in either direction. One that's negative is refused.
+- A slot has a counter reading at both ends if those are at least 2.5 but under 7.5 minutes apart. Any
+  other slot of the recovery is a gap.
 - Among disputes that could replace each other, those listed first are tried last for dropping, so the
   order can change which are `joint` and which are to be pressed too. A `no_effect` dispute may still
   help if one that mattered is rejected.
+- A month with no corrected price needs nothing pressed for it.
+- Just before the total, the report lists the disputes to press too, then those that touch none of the
+  months, and then those that reach outside them, whatever their verdicts.
+
+### Bills
+
+- If several slots have the billed rate, the earliest is named. A tie between directions goes to `in`,
+  though under `higher_sample` the earliest slot is chosen first.
+- A price is rounded once, and half a cent rounds up.
+- A month with nothing to rank isn't charged even the base fee.
+- Under `idle`, an excused slot counts once in `Excused` and once in `Ranked`, even if it has no sample.
+  It ranks below even a measured zero.
+- Under `higher_sample`, a slot that's excused in one direction counts as whatever the other has, even a
+  gap. So it's only excused, or idle, if both are. Otherwise a gap in either makes it a gap. The report
+  shows the direction that set the bill, or `-` if there's no price.
+- Under `higher_percentile`, each direction has its own gaps, stand-ins, excused or idle slots, and discards.
+  Only the billed row has a price, and a row with no rate ends after `Excused`. A direction whose rate is too
+  large for 64 bits has no rate. If only the price is too large, both rows show their rates.
+- Under `higher_percentile`, the reason for no price is that of the first direction with no rate, `in` before
+  `out`. If just one has none, the reason ends with "(inbound)" or "(outbound)". `higher_sample` never names
+  a direction there, even if all the gaps are in one.
+- For a caller of the library, `bill.rankings` has each direction's counts, slot and rate under
+  `higher_percentile`, and `bill.coverage` is that of the direction that was billed or had no rate. A
+  charge's `link_rates` are in the order in which its direction's links were listed.

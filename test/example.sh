@@ -12,13 +12,18 @@ rate=$(awk -F, '$2 ~ /^2026-03/ { sum[$2] += $3 } END { for (t in sum) printf "%
   samples.csv | LC_ALL=C sort -rn | sed -n 447p)
 grep -q "^original .* $rate " report.txt
 
-# README.md shows the whole report for each term of the example with directions.
-sed -n '/^## Inbound/,/^## Which/p' "$example/../README.md" \
-  | sed -n '/^    2026-03: /,/^    Total credit: /{s/^    //;p;}' > shown.txt
+# README.md shows its first example's two files and its report, each in a block of its own kind.
+shown() { sed -n "/^\`\`\`$1\$/,/^\`\`\`\$/{/^\`/!p;}" "$example/../README.md"; }
+shown csv | diff "$example/first.csv" -
+shown json | diff "$example/first.json" -
+"$PROGRAM" "$example/first.json" "$example/first.csv" > report.txt
+shown text | diff report.txt -
+
+# It links to the whole report for each term of the example with directions.
 for term in higher_percentile higher_sample; do
   sed "s/higher_percentile/$term/" "$example/directions.json" > case.json
-  "$PROGRAM" case.json "$example/directions.csv"
-done | diff shown.txt -
+  "$PROGRAM" case.json "$example/directions.csv" | diff "$example/$term.txt" -
+done
 
 # A report that can't be written isn't a success.
 if [ -w /dev/full ]; then

@@ -1,5 +1,6 @@
 // Compares the library with a slow, plain model, on small pools with many overlapping disputes. The
-// model is written from SPEC.md and NOTES.md, and uses the library's types but none of its code.
+// model is written from SPEC.md, README.md and NOTES.md, and uses the library's types but none of
+// its code.
 import random
 import ./billing { Bill, Contract, Coverage, ExcuseRule }
 import ./directions { Direction, DirectionRule }

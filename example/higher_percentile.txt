@@ -1,0 +1,12 @@
+2026-03: credit 20.00
+
+Bill       Direction  Missing  Excused  Ranked  Discarded  Set at                     Mbps  Price
+original   in            8922        0       6          1  2026-03-01T00:05:00Z  80.000000  80.00
+original   out           8922        0       6          1  2026-03-01T00:15:00Z  60.000000
+corrected  in            8922        2       4          1  2026-03-01T00:10:00Z  30.000000
+corrected  out           8922        0       6          1  2026-03-01T00:15:00Z  60.000000  60.00
+
+Dispute  Direction  From                  To                    Verdict   Price alone  Price without
+tests    in         2026-03-01T00:00:00Z  2026-03-01T00:10:00Z  decisive        60.00          80.00
+
+Total credit: 20.00
