@@ -83,8 +83,9 @@ fn read_records(text: Str, case: CaseFile) -> (List<Record>, List<Slot>) {
   (case.link_names.flat_map(name => rows.records_of(name)), rows.stamps.slots_apart())
 }
 
-// Takes a row, which has a cell for each of the directions.
-fn Rows.add(edit self, link: Str, stamp: Timestamp, cells: [Int?]) {
+// Takes a row, which has a cell for each of the directions. It's inline because it runs for
+// each of millions of rows.
+inline fn Rows.add(edit self, link: Str, stamp: Timestamp, cells: [Int?]) {
   @stamps.add(link, stamp)
   slot = rebill.nearest_slot(stamp.moment())
   edit samples = @by_link.get_or_insert_by(link, () => List.filled(cells.size, List<RawSample>()))
